@@ -1,0 +1,22 @@
+# Notes
+
+## Open questions
+- **What does the tolerance measure?** I took it as the furthest that any one point may be from
+  where the *original* figure has it, in any recorded pose. So it covers all removals together, and
+  small errors can't pile up past it.
+- **Which joints may inherit a removed joint's weights?** I give them all to its parent or to one of
+  its children, whichever disturbs the poses least. A distant joint might fit the recorded poses
+  better, but would tie a foot to a hand.
+- **What if the player's joint limit can't be met within the tolerance?** The tolerance wins. Nothing
+  is written, since the player couldn't use it, and the report says what stood in the way.
+- **What about a figure with no poses or no points?** Every removal would look harmless, so such a
+  file is refused.
+
+## Rules that must always hold
+1. No point of the smaller figure strays past the tolerance, in any recorded pose.
+2. A joint where a string attaches is never removed.
+3. Each point's whole-number weights always add up to the same total, 10,000.
+4. The joints form one tree, and parents always precede their children.
+5. The joints that remain move just as they did, and no pose or point is lost.
+6. The report says truly where the written figure differs most.
+7. The original is never overwritten, and the output is never left half written.
