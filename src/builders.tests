@@ -1,4 +1,5 @@
 // Short ways to make figures in tests.
+import random
 import vectors { vec3 }
 import ./figure { Figure, Influence, Joint, Point, Pose }
 import ./motion { Motion }
@@ -30,4 +31,52 @@ pub fn arm() -> Figure {
       point(230.0, [(2, 10_000)]),
     ],
   )
+}
+
+// Any value of this type makes a valid figure, so tests can generate them.
+pub data Recipe { seed: u32, joint_count: Few, pose_count: Few, point_count: Few }
+pub type Few = Int where 1 <= it <= 7
+
+fn any_vector(edit rng: random.Rng, reach: F64) -> motion.Vector {
+  vec3(rng.float() - 0.5, rng.float() - 0.5, rng.float() - 0.5) * (2.0 * reach)
+}
+
+// Some joints hardly move and some move a lot, so that a tolerance allows only some removals.
+fn any_motion(edit rng: random.Rng, liveliness: F64) -> Motion {
+  angles = any_vector(edit rng, liveliness)
+  Motion { ..motion.turned(angles.x, angles.y, angles.z), shift: any_vector(edit rng, liveliness) }
+}
+
+fn any_point(edit rng: random.Rng, joint_count: Int) -> Point {
+  var weights = List.filled(joint_count, 0), left = 10_000
+  for _ in 0..rng.below(4) {
+    share = rng.below(left)
+    weights[rng.below(joint_count)] += share
+    left -= share
+  }
+
+  weights[rng.below(joint_count)] += left
+  var influences = List<Influence>()
+  for joint, weight in weights {
+    if weight > 0 { influences.push(Influence { joint, weight }) }
+  }
+
+  Point.new(any_vector(edit rng, 100.0), influences)
+}
+
+pub fn Recipe.figure(self) -> Figure {
+  var rng = random.new(u64(@seed))
+  joints = List.filled_by(@joint_count, at => Joint {
+    name: "joint {at}",
+    parent: if at == 0 { none } else { rng.below(at) },
+    has_string: rng.below(5) == 0,
+    pivot: any_vector(edit rng, 100.0),
+  })
+
+  liveliness = List.filled_by(@joint_count, _ => [0.0, 0.5, 3.0, 90.0][rng.below(4)])
+  poses = List.filled_by(@pose_count, at => {
+    pose("pose {at}", liveliness.map(amount => any_motion(edit rng, amount)))
+  })
+
+  Figure.new(joints, poses, List.filled_by(@point_count, _ => any_point(edit rng, @joint_count)))
 }
