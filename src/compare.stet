@@ -1,0 +1,91 @@
+// Measures how far a simplified figure's performance is from the original's.
+import parallel
+import ./figure { Figure }
+import ./motion { Vector }
+import ./playback
+
+// Millimeters, to the nearest thousandth. That's far coarser than a float's rounding, so a removal
+// that changes nothing measures exactly 0.
+pub type Distance = Decimal(3)
+
+pub data Difference { point: Size, pose: Size, distance: Distance }
+
+pub fn to_distance(millimeters: F64) -> Distance {
+  thousandths = (millimeters * 1000.0).round().to_int()
+    else panic("the format's limits keep every distance under 1e15 mm")
+  Distance.units(thousandths)
+}
+
+pub fn is_comparable(original: Figure, simplified: Figure) -> Bool {
+  original.poses.size == simplified.poses.size and original.points.size == simplified.points.size
+}
+
+// Returns how far each point is from where the original has it, in one pose.
+pub fn gaps(original: Figure, simplified: Figure, pose: Int) -> List<Distance> {
+  require is_comparable(original, simplified), 0 <= pose < original.poses.size
+
+  claim result.size == original.points.size
+
+  wanted = playback.placements(original, pose)
+  placed = playback.placements(simplified, pose)
+  List.filled_by(original.points.size, at => {
+    gap = playback.locate(simplified.points[at], placed)
+      - playback.locate(original.points[at], wanted)
+    to_distance(gap.length())
+  })
+}
+
+pub spec fn stays_within(original: Figure, simplified: Figure, tolerance: Distance) -> Bool {
+  is_comparable(original, simplified) and every pose in 0..original.poses.size {
+    every gap in gaps(original, simplified, pose) { gap <= tolerance }
+  }
+}
+
+pub fn is_within(original: Figure, simplified: Figure, tolerance: Distance) -> Bool {
+  require is_comparable(original, simplified)
+
+  claim result == stays_within(original, simplified, tolerance)
+
+  verdicts = parallel.filled_by(original.poses.size, pose => {
+    gaps(original, simplified, pose).all(gap => gap <= tolerance)
+  })
+
+  verdicts.all(is_close => is_close)
+}
+
+// Returns each point's largest difference, in the first pose that has it.
+pub fn largest_differences(original: Figure, simplified: Figure) -> List<Difference> {
+  require is_comparable(original, simplified)
+
+  claim result.size == original.points.size
+  claim every point, worst in result { worst.point == point and worst.pose < original.poses.size }
+  claim every point, worst in result {
+    if gaps(original, simplified, worst.pose) returns found { found[point] == worst.distance }
+  }
+
+  claim every pose in 0..original.poses.size {
+    every point, worst in result { gaps(original, simplified, pose)[point] <= worst.distance }
+  }
+
+  first = gaps(original, simplified, 0)
+  var largest =
+    List.filled_by(first.size, point => Difference { point, pose: 0, distance: first[point] })
+  for pose in 1..original.poses.size {
+    invariant every point, worst in largest { worst.point == point and worst.pose < pose }
+    invariant every point, worst in largest {
+      if gaps(original, simplified, worst.pose) returns found { found[point] == worst.distance }
+    }
+
+    distances = gaps(original, simplified, pose)
+    largest = List.filled_by(largest.size, point => {
+      distance = distances[point]
+      if distance > largest[point].distance {
+        Difference { point, pose, distance }
+      } else {
+        largest[point]
+      }
+    })
+  }
+
+  largest
+}

@@ -1,0 +1,36 @@
+import ./builders { Recipe, joint, point, pose }
+import ./model
+import ./motion
+
+// Has one pose for each height. The second point is lifted by all of it, and the first by a
+// quarter.
+fn lifted(heights: [F64]) -> Figure {
+  Figure.new(
+    [joint("base", none), joint("lift", 0)],
+    heights.map(height => pose("", [motion.still, motion.shifted(0.0, height, 0.0)])),
+    [point(1.0, [(0, 7_500), (1, 2_500)]), point(2.0, [(1, 10_000)])],
+  )
+}
+
+test "finds each point's worst pose, and the first of a tie" {
+  expect largest_differences(lifted([0.0, 0.0, 0.0, 0.0]), lifted([1.0, -6.0, 6.0, 2.0])) == [
+    Difference { point: 0, pose: 1, distance: 1.5 },
+    Difference { point: 1, pose: 1, distance: 6 },
+  ]
+}
+
+test "one pose past the tolerance is too many, but one that's right on it isn't" {
+  var heights = [0.0, 0.0, 0.0]
+  heights[each(0..3)] = 2.0
+  expect is_within(lifted([0.0, 0.0, 0.0]), lifted(heights), 2)
+  expect not is_within(lifted([0.0, 0.0, 0.0]), lifted(heights), 1.999)
+}
+
+expect to_distance(0.0004) == 0 and to_distance(0.0006) == 0.001
+
+test "agrees with a plain player" (recipe: Recipe, seed: u32) {
+  (first, second) = (recipe.figure(), Recipe { ..recipe, seed }.figure())
+  worst = largest_differences(first, second).max_by(each_point => each_point.distance)
+    else panic("a figure has a point")
+  expect (F64(worst.distance.units) / 1000.0 - model.largest_gap(first, second)).abs() <= 0.000501
+}

@@ -1,0 +1,49 @@
+// A slow, plain player, written from FORMAT.md. It calls none of the program's geometry.
+import vectors { vec3 }
+import ./figure { Figure }
+import ./motion { Rotation, Vector }
+
+// Rodrigues' formula, from the quaternion's axis and angle.
+fn rotated(p: Vector, turn: Rotation) -> Vector {
+  [x, y, z, w] = turn.parts
+  sine = vec3(x, y, z).length()
+  if sine == 0.0 { return p }
+
+  axis = vec3(x, y, z) / sine
+  angle = 2.0 * sine.atan2(w)
+  p * angle.cos() + axis.cross(p) * angle.sin() + axis * (axis.dot(p) * (1.0 - angle.cos()))
+}
+
+pub fn place(figure: Figure, pose: Int, joint: Int, p: Vector) -> Vector {
+  pivot = figure.joints[joint].pivot
+  own = figure.poses[pose].motions[joint]
+  moved = pivot + own.shift + rotated(p - pivot, own.turn)
+  if figure.joints[joint].parent is some(parent) {
+    place(figure, pose, parent, moved)
+  } else {
+    moved
+  }
+}
+
+pub fn position(figure: Figure, pose: Int, point: Int) -> Vector {
+  var sum = vec3(0.0, 0.0, 0.0)
+  for influence in figure.points[point].influences {
+    sum += place(figure, pose, influence.joint, figure.points[point].position)
+      * F64(influence.weight)
+  }
+
+  sum / 10_000.0
+}
+
+// Returns the furthest that any point is from its place in the original, in millimeters.
+pub fn largest_gap(original: Figure, simplified: Figure) -> F64 {
+  var largest = 0.0
+  for pose in 0..original.poses.size {
+    for point in 0..original.points.size {
+      gap = position(original, pose, point) - position(simplified, pose, point)
+      largest = max(largest, gap.length())
+    }
+  }
+
+  largest
+}

@@ -1,0 +1,31 @@
+// Plays a figure's poses, as FORMAT.md says that a player does.
+import extra/space
+import ./figure { Figure, Point }
+import ./motion { Vector }
+
+// Takes a position in the figure at rest to where one joint puts it in one pose.
+pub type Placement = space.Affine<F64>
+
+// Returns each joint's placement. Parents come first, so one pass is enough.
+pub fn placements(figure: Figure, pose: Int) -> List<Placement> {
+  require 0 <= pose < figure.poses.size
+
+  var placed = List<Placement>()
+  for at, joint in figure.joints {
+    own = figure.poses[pose].motions[at].about(joint.pivot).to_affine()
+    placed.push(if joint.parent is some(parent) { placed[parent].times(own) } else { own })
+  }
+
+  placed
+}
+
+pub fn share(weight: Int) -> F64 { F64(weight) * (1.0 / F64(figure.total_weight)) }
+
+pub fn locate(point: Point, placed: [Placement]) -> Vector {
+  var sum = Vector.zero()
+  for influence in point.influences {
+    sum += placed[influence.joint].transform_point(point.position) * share(influence.weight)
+  }
+
+  sum
+}
