@@ -92,3 +92,143 @@ pub fn Figure.new(
 
   Figure { joints, poses, points }
 }
+
+// Returns the joints that could inherit this one's weights: its parent first, and then its
+// children. There are none if it has a string, or if it's the root and removing it would split the
+// tree.
+pub fn Figure.heirs(self, joint: Size) -> List<Size> {
+  require joint < @joints.size
+
+  claim every heir in result { @can_remove(joint) and heir != joint and heir < @joints.size }
+
+  if not @can_remove(joint) { return [] }
+
+  var heirs = List<Size>()
+  if @joints[joint].parent is some(parent) { heirs.push(parent) }
+  for child in joint + 1..@joints.size {
+    if @joints[child].parent == joint { heirs.push(child) }
+  }
+
+  heirs
+}
+
+pub fn Figure.can_remove(self, joint: Size) -> Bool {
+  // The second joint is always a child of the root, so it has to be the only one.
+  joint < @joints.size
+    and not @joints[joint].has_string
+    and (joint > 0
+      or (@joints.size > 1 and every at in 2..@joints.size { @joints[at].parent != 0 }))
+}
+
+// Returns the place that a remaining joint moves to when another is removed.
+fn new_place(joint: Size, removed: Size) -> Size {
+  if joint > removed { joint - 1 } else { joint }
+}
+
+pub spec fn string_names(joints: [Joint]) -> [Name] {
+  joints.filter(joint => joint.has_string).map(joint => joint.name)
+}
+
+// Removes a joint, folds its motion into its children, and gives its weights to `heir`. Returns
+// none if a folded motion is too large for the format.
+pub fn Figure.without(self, removed: Size, heir: Size) -> Figure? {
+  require @can_remove(removed), heir != removed, heir < @joints.size
+
+  claim if result is some(smaller) { string_names(smaller.joints) == string_names(@joints) }
+  claim if result is some(smaller) {
+    smaller.joints.size == @joints.size - 1
+      and smaller.poses.size == @poses.size
+      and smaller.points.size == @points.size
+  }
+
+  var poses = List<Pose>()
+  for pose in @poses { poses.push(try @pose_without(pose, removed)) }
+
+  Figure {
+    joints: @joints_without(removed),
+    poses,
+    points: @points.map(point => point.without(removed, heir)),
+  }
+}
+
+fn Figure.joints_without(self, removed: Size) -> List<Joint> {
+  require @can_remove(removed)
+
+  claim string_names(result) == string_names(@joints)
+
+  others = @joints[..removed] + @joints[removed + 1..]
+  prove @joints == @joints[..removed] + [@joints[removed]] + @joints[removed + 1..]
+  prove string_names(others) == string_names(@joints)
+  joints = others.map(joint => {
+    // An orphan goes to its grandparent.
+    parent = if joint.parent == removed { @joints[removed].parent } else { joint.parent }
+    Joint { ..joint, parent: parent.map(above => new_place(above, removed)) }
+  })
+
+  proof same_strings(joints, others)
+  joints
+}
+
+proof fn same_strings(a: [Joint], b: [Joint]) {
+  require a.size == b.size
+  require every at in 0..a.size {
+    a[at].name == b[at].name and a[at].has_string == b[at].has_string
+  }
+
+  claim string_names(a) == string_names(b)
+
+  if a.size > 0 { same_strings(a[..a.size - 1], b[..b.size - 1]) }
+}
+
+fn Figure.pose_without(self, pose: Pose, removed: Size) -> Pose? {
+  var motions = copy pose.motions
+  for at, joint in @joints {
+    if joint.parent == removed {
+      motions[at] =
+        try motion.fold(pose.motions[removed], @joints[removed].pivot, motions[at], joint.pivot)
+    }
+  }
+
+  _ = motions.remove(removed)
+  Pose { name: pose.name, motions }
+}
+
+pub fn Point.weight_on(self, joint: Int) -> Int {
+  @influences.sum(influence => if influence.joint == joint { influence.weight } else { 0 })
+}
+
+fn Point.without(self, removed: Size, heir: Size) -> Point {
+  require heir != removed
+
+  proof weights_split(@influences, removed, heir)
+  var influences = @influences.filter(other => other.joint < heir and other.joint != removed)
+  inherited = @weight_on(heir) + @weight_on(removed)
+  if inherited > 0 {
+    influences.push(Influence { joint: heir, weight: inherited })
+  }
+
+  influences.append(@influences.filter(other => other.joint > heir and other.joint != removed))
+
+  Point {
+    position: @position,
+    influences: influences.map(other => Influence {
+      ..other,
+      joint: new_place(other.joint, removed),
+    }),
+  }
+}
+
+// Each weight is on the heir, on the removed joint, or on another that's before or after the heir.
+proof fn weights_split(influences: [Influence], removed: Size, heir: Size) {
+  require heir != removed
+
+  claim influences.sum(item => item.weight)
+    == influences.sum(item => if item.joint == heir { item.weight } else { 0 })
+      + influences.sum(item => if item.joint == removed { item.weight } else { 0 })
+      + influences
+        .filter(other => other.joint < heir and other.joint != removed)
+        .sum(item => item.weight)
+      + influences
+        .filter(other => other.joint > heir and other.joint != removed)
+        .sum(item => item.weight)
+}

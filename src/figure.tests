@@ -1,4 +1,6 @@
-import ./builders { arm, joint, point, pose }
+import vectors { vec3 }
+import ./builders { Recipe, arm, joint, point, pose }
+import ./model
 
 fn refusal(build: fn() fails Invalid) -> Text {
   build() catch e { return e.message }
@@ -44,4 +46,65 @@ test "a figure with nothing to measure is refused" {
   expect refusal(() => { _ = Figure.new([], good.poses, good.points) }) == message
   expect refusal(() => { _ = Figure.new(good.joints, [], good.points) }) == message
   expect refusal(() => { _ = Figure.new(good.joints, good.poses, []) }) == message
+}
+
+test "a joint's heirs are its parent and children, unless it has a string or holds the tree together" {
+  expect arm().heirs(0) == [1] and arm().heirs(1) == [0, 2] and arm().heirs(2) == []
+
+  forked = Figure.new(
+    [joint("hips", none), joint("left", 0), joint("right", 0)],
+    [pose("", [motion.still, motion.still, motion.still])],
+    [point(0.0, [(0, 10_000)])],
+  )
+  expect forked.heirs(0) == [] and forked.heirs(2) == [0]
+}
+
+test "the wrist takes over the elbow's parent and weights" {
+  smaller = arm().without(1, 2) else panic("the arm is small")
+  expect smaller.joints == [joint("shoulder", none), joint("wrist", 0, 200.0, true)]
+  expect smaller.points == [
+    point(50.0, [(0, 10_000)]),
+    point(110.0, [(0, 2_500), (1, 7_500)]),
+    point(190.0, [(1, 10_000)]),
+    point(230.0, [(1, 10_000)]),
+  ]
+}
+
+test "a removal moves no other joint, and only changes the heir's weights" (recipe: Recipe) {
+  before = recipe.figure()
+  probe = vec3(3.0, -40.0, 500.0)
+  for removed in 0..before.joints.size {
+    for heir in before.heirs(removed) {
+      after = before.without(removed, heir) else panic("these figures are small")
+      expect after.poses.map(each_pose => each_pose.name)
+        == before.poses.map(each_pose => each_pose.name)
+      expect after.points.map(each_point => each_point.position)
+        == before.points.map(each_point => each_point.position)
+      expect after.joints.size == before.joints.size - 1
+
+      for now, kept in after.joints {
+        was = before.joints.find_where(other => other.name == kept.name) else panic("a new joint")
+        expect was != removed
+        for at in 0..before.poses.size {
+          gap = model.place(after, at, now, probe) - model.place(before, at, was, probe)
+          expect gap.length() < 1e-9
+        }
+
+        for at, old_point in before.points {
+          gained = if was == heir { old_point.weight_on(removed) } else { 0 }
+          expect after.points[at].weight_on(now) == old_point.weight_on(was) + gained
+        }
+      }
+    }
+  }
+}
+
+test "a removal whose folded motion wouldn't fit the format is refused" {
+  far = motion.shifted(6e8, 0.0, 0.0)
+  huge = Figure.new(
+    [joint("a", none), joint("b", 0)],
+    [pose("", [far, far])],
+    [point(0.0, [(1, 10_000)])],
+  )
+  expect huge.without(0, 1) is none
 }
