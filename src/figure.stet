@@ -99,7 +99,7 @@ pub fn Figure.new(
 pub fn Figure.heirs(self, joint: Size) -> List<Size> {
   require joint < @joints.size
 
-  claim every heir in result { @can_remove(joint) and heir != joint and heir < @joints.size }
+  claim every heir in result { @allows(joint, heir) }
 
   if not @can_remove(joint) { return [] }
 
@@ -112,7 +112,11 @@ pub fn Figure.heirs(self, joint: Size) -> List<Size> {
   heirs
 }
 
-pub fn Figure.can_remove(self, joint: Size) -> Bool {
+pub spec fn Figure.allows(self, removed: Size, heir: Size) -> Bool {
+  @can_remove(removed) and heir != removed and heir < @joints.size
+}
+
+fn Figure.can_remove(self, joint: Size) -> Bool {
   // The second joint is always a child of the root, so it has to be the only one.
   joint < @joints.size
     and not @joints[joint].has_string
@@ -132,7 +136,7 @@ pub spec fn string_names(joints: [Joint]) -> [Name] {
 // Removes a joint, folds its motion into its children, and gives its weights to `heir`. Returns
 // none if a folded motion is too large for the format.
 pub fn Figure.without(self, removed: Size, heir: Size) -> Figure? {
-  require @can_remove(removed), heir != removed, heir < @joints.size
+  proved require @allows(removed, heir)
 
   claim if result is some(smaller) { string_names(smaller.joints) == string_names(@joints) }
   claim if result is some(smaller) {
@@ -152,7 +156,7 @@ pub fn Figure.without(self, removed: Size, heir: Size) -> Figure? {
 }
 
 fn Figure.joints_without(self, removed: Size) -> List<Joint> {
-  require @can_remove(removed)
+  proved require @can_remove(removed)
 
   claim string_names(result) == string_names(@joints)
 

@@ -15,6 +15,8 @@ const part_count = 16
 pub fn rank(original: Figure, current: Figure) -> List<Candidate> {
   require compare.is_comparable(original, current)
 
+  claim every candidate in result { current.allows(candidate.joint, candidate.heir) }
+
   heirs = List.filled_by(current.joints.size, joint => current.heirs(joint))
   worst = parallel.fold(
     current.poses.size,
