@@ -1,7 +1,11 @@
 // The text that the commands print. Names come from the file, so they only appear in tables, which
 // replace any control characters.
 import unicode
-import ./figure { Figure }
+import ./compare { Difference }
+import ./figure { Figure, Point }
+import ./simplifier { Outcome, Removal }
+
+const max_differences = 5
 
 // Describes a figure's size, and lists its joints.
 pub fn overview(figure: Figure) -> Text {
@@ -25,4 +29,62 @@ fn sizes(figure: Figure) -> Text {
   "{joint_count(figure.joints.size)}, {poses}, {points}"
 }
 
-fn joint_count(count: Int) -> Text { count.with_noun("joint", "joints") }
+pub fn joint_count(count: Int) -> Text { count.with_noun("joint", "joints") }
+
+// Says what was removed, what the tolerance saved, and where the result differs most.
+pub fn simplification(original: Figure, outcome: Outcome) -> Text {
+  remaining = outcome.figure.joints.size
+  var sections: List<Text> = [
+    "Removed {outcome.removed.size} of {joint_count(original.joints.size)}, which leaves {remaining}.\n",
+  ]
+
+  if not outcome.removed.is_empty() { sections.push(removal_table("removed", outcome.removed)) }
+  if not outcome.rejected.is_empty() { sections.push(removal_table("rejected", outcome.rejected)) }
+  sections.push(difference_table(original, worst_parts(original, outcome.figure)))
+  sections.join("\n")
+}
+
+fn removal_table(heading: Str, removals: [Removal]) -> Text {
+  var rows: List<List<Text>> = [[heading, "weights to", "mm"]]
+  for removal in removals {
+    rows.push([removal.joint, removal.heir, "{removal.distance}"])
+  }
+
+  unicode.format_table(rows, [:left, :left, :right])
+}
+
+// Returns the joint that a point follows most, which names the part of the body that it's in.
+fn part_of(point: Point) -> Size {
+  heaviest = point.influences.max_by(influence => influence.weight)
+    else panic("weights that add up to the total can't be empty")
+  heaviest.joint
+}
+
+// Returns the largest differences, worst first. Each is in another part of the body, since the
+// neighbors of the worst point would otherwise fill the list.
+fn worst_parts(original: Figure, simplified: Figure) -> List<Difference> {
+  differences = compare.largest_differences(original, simplified)
+  var worst = List<Difference>(), parts = Set<Size>()
+  for difference in differences.sorted_by(each_one => -each_one.distance) {
+    if difference.distance == 0 or worst.size == max_differences { break }
+    if parts.add(part_of(original.points[difference.point])) { worst.push(difference) }
+  }
+
+  worst
+}
+
+fn difference_table(original: Figure, differences: [Difference]) -> Text {
+  if differences.is_empty() { return "No point differs in any pose.\n" }
+
+  var rows: List<List<Text>> = [["differs most at", "point", "pose", "mm"]]
+  for difference in differences {
+    rows.push([
+      original.joints[part_of(original.points[difference.point])].name,
+      "{difference.point}",
+      "{difference.pose} {original.poses[difference.pose].name}",
+      "{difference.distance}",
+    ])
+  }
+
+  unicode.format_table(rows, [:left, :right, :left, :right])
+}

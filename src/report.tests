@@ -1,0 +1,54 @@
+import ./builders { Recipe, arm, joint, point, pose }
+import ./model
+import ./motion
+
+test "lists the removals, and the parts that differ, worst first" {
+  expect simplification(arm(), simplifier.simplify(arm(), 100, 1)) == """
+    Removed 2 of 3 joints, which leaves 1.
+
+    removed   weights to      mm
+    elbow     wrist        0.000
+    shoulder  wrist       70.711
+
+    differs most at  point  pose        mm
+    shoulder             0  1 wave  70.711
+    elbow                1  1 wave   3.536
+
+    """
+}
+
+test "lists five parts at most, each by its worst point" {
+  // Finger n is lifted by n mm. It has a point that follows it in full, and one that follows by
+  // 60%.
+  var joints = List.filled(1, joint("palm", none, 0.0, true))
+  var motions = List.filled(1, motion.still)
+  var points = List<Point>()
+  for finger in 1..=7 {
+    joints.push(joint("finger {finger}", 0))
+    motions.push(motion.shifted(0.0, F64(finger), 0.0))
+    points.push(point(0.0, [(0, 4_000), (finger, 6_000)]))
+    points.push(point(0.0, [(finger, 10_000)]))
+  }
+
+  hand = Figure.new(joints, [pose("spread", motions)], points)
+  worst = worst_parts(hand, simplifier.simplify(hand, 7, 1).figure)
+  expect worst.map(each_one => (each_one.point, each_one.distance.units))
+    == [(13, 7_000), (11, 6_000), (9, 5_000), (7, 4_000), (5, 3_000)]
+}
+
+test "by the plain player, each difference is real and the first is the largest" (
+  recipe: Recipe,
+  millimeters: u8,
+) {
+  original = recipe.figure()
+  smaller = simplifier.simplify(original, compare.Distance.units(Int(millimeters) * 1000), 1).figure
+  worst = worst_parts(original, smaller)
+  for difference in worst {
+    gap = model.position(original, difference.pose, difference.point)
+      - model.position(smaller, difference.pose, difference.point)
+    expect (gap.length() - F64(difference.distance.units) / 1000.0).abs() <= 0.000501
+  }
+
+  reported = if worst.is_empty() { 0.0 } else { F64(worst[0].distance.units) / 1000.0 }
+  expect (model.largest_gap(original, smaller) - reported).abs() <= 0.000501
+}
