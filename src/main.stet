@@ -2,21 +2,37 @@
 import cli
 import io
 import system
+import ./compare { Distance }
 import ./figure { Figure, Invalid }
 import ./figure_file
 import ./report
+import ./simplifier { JointLimit }
 
 // Removes joints from an animated figure, and measures how much its performance changes.
 data Options { command: Command }
 
 type Command =
-  | show(file: cli.File)  // list a figure's joints
+  | simplify(file: cli.File, Simplify)  // write a figure with fewer joints
+  | show(file: cli.File)                // list a figure's joints
+
+data Simplify {
+  out: cli.File,         // where to write the smaller figure
+  tolerance: Tolerance,  // how many millimeters a point may stray in any pose
+  joints: JointLimit?,   // stop at N joints, and fail if more have to stay
+}
+
+type Tolerance = Distance where it >= 0, "can't be negative"
 
 Options is cli.Cli { command as "COMMAND" }
 
-table Trouble | exit_code: u8 {
-  bad_input   | 2
-  lost_output | 3
+Simplify is cli.Cli {
+  out as "-o --out", tolerance as "-t --tolerance MM", joints as "-j --joints N"
+}
+
+table Trouble     | exit_code: u8 {
+  too_many_joints | 1
+  bad_input       | 2
+  lost_output     | 3
 }
 
 data Failure { trouble: Trouble, message: Text }
@@ -28,14 +44,58 @@ fn load(path: Path) -> Figure {
   }
 }
 
+// A figure is only written if its bytes read back as the figure that was measured.
+fn save(path: Path, figure: Figure) {
+  file = figure_file.encode(figure)
+  read_back = figure_file.decode(file) catch e { panic("the output can't be read: {e.message}") }
+  if read_back != figure { panic("the output doesn't read back the same") }
+
+  io.save(path, file) catch e { fail Failure { trouble: :lost_output, message: "{e}" } }
+}
+
 fn print(text: Str) {
   io.with_stdout(add => add(text)) catch e {
     fail Failure { trouble: :lost_output, message: "the report is incomplete: {e}" }
   }
 }
 
+fn simplify_file(path: Path, options: Simplify) {
+  claim before save(_, saved) {
+    last load returned original
+      and (identical(saved, original) or compare.stays_within(original, saved, options.tolerance))
+      and figure.string_names(saved.joints) == figure.string_names(original.joints)
+  }
+
+  claim before save(_, saved) {
+    if options.joints is some(limit) { saved.joints.size <= limit }
+  }
+
+  claim before save(out, _) { io.is_same_file(path, out) returned false }
+
+  original = load(path)
+  out = options.out.path()
+  is_original = io.is_same_file(path, out) catch e {
+    fail Failure { trouble: :lost_output, message: "{e}" }
+  }
+
+  if is_original {
+    fail Failure { trouble: :bad_input, message: "--out would overwrite the original" }
+  }
+
+  outcome = simplifier.simplify(original, options.tolerance, options.joints else 1)
+  summary = report.simplification(original, outcome)
+  if options.joints is some(limit) and outcome.figure.joints.size > limit {
+    print(summary)
+    fail Failure { trouble: :too_many_joints, message: report.shortfall(outcome, limit) }
+  }
+
+  save(out, outcome.figure)
+  print(summary)
+}
+
 fn run(command: Command) {
   match command {
+    :simplify(file, options) => simplify_file(file.path(), options)
     :show(file) => print(report.overview(load(file.path())))
   }
 }

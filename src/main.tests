@@ -1,5 +1,7 @@
 // These tests run the real main on a simulated machine.
-import server/scenarios { CommandResult, read_file_bytes, run_command, write_file }
+import server/scenarios {
+  CommandResult, check_all_or_nothing, check_concurrent, read_file_bytes, run_command, write_file,
+}
 import ./builders { arm, joint, point, pose }
 import ./motion
 
@@ -48,4 +50,115 @@ test "a file that's missing or isn't a figure is refused" with scenarios {
     expect run_command("show x") == refused(2, `"x": no such file or folder`)
     expect run_command("show notes.txt") == refused(2, `"notes.txt": it isn't a figure file`)
   })
+}
+
+fn joint_names(file: Str) -> List<Text> {
+  bytes = read_file_bytes(file) else panic("the file wasn't written")
+  figure_file.decode(bytes).joints.map(each_joint => each_joint.name)
+}
+
+test "simplify writes the smaller figure, and says what it did" with scenarios {
+  stdout = """
+    Removed 1 of 3 joints, which leaves 2.
+
+    removed  weights to     mm
+    elbow    wrist       0.000
+
+    rejected  weights to      mm
+    shoulder  wrist       70.711
+
+    No point differs in any pose.
+
+    """
+  with_tool(() => {
+    expect run_command("simplify arm.fig -o small.fig --tolerance 0.5") == CommandResult { stdout }
+    expect joint_names("small.fig") == ["shoulder", "wrist"]
+    expect read_file_bytes("arm.fig") == figure_file.encode(arm())
+  })
+}
+
+test "it removes no more joints than the limit calls for" with scenarios {
+  with_tool(() => {
+    expect run_command("simplify arm.fig -o 1.fig -t 100").exit_code == 0
+    expect joint_names("1.fig") == ["wrist"]
+    expect run_command("simplify arm.fig -o 2.fig -t 100 -j 2").exit_code == 0
+    expect joint_names("2.fig") == ["shoulder", "wrist"]
+    expect run_command("simplify arm.fig -o 3.fig -t 100 -j 3").exit_code == 0
+    expect read_file_bytes("3.fig") == read_file_bytes("arm.fig")
+  })
+}
+
+// A root that nothing follows, and two hands with strings.
+fn two_hands() -> Figure {
+  Figure.new(
+    [joint("body", none), joint("left", 0, 0.0, true), joint("right", 0, 0.0, true)],
+    [pose("", [motion.still, motion.still, motion.still])],
+    [point(0.0, [(1, 10_000)])],
+  )
+}
+
+test "if the limit can't be met, it says why and leaves the output alone" with scenarios {
+  with_tool(() => {
+    write_file("hands.fig", figure_file.encode(two_hands()))
+    write_file("out.fig", "old")
+    for (arguments, why) in [
+      (
+        "arm.fig -j 1",
+        "2 joints remain, over the limit of 1, as every further removal was rejected",
+      ),
+      ("hands.fig -j 1", "3 joints remain, over the limit of 1, as 2 have strings"),
+      (
+        "hands.fig -j 2",
+        "3 joints remain, over the limit of 2, as the rest have strings or hold the tree together",
+      ),
+    ] {
+      result = run_command("simplify {arguments} -o out.fig -t 1")
+      expect result.exit_code == 1 and result.stdout.starts_with("Removed")
+      expect result.stderr == "marionette: nothing was written: {why}\n"
+      expect read_file_bytes("out.fig") == "old".bytes
+    }
+  })
+}
+
+test "the original can't be the output" with scenarios {
+  with_tool(() => {
+    expect run_command("simplify arm.fig -t 1 -o {each("arm.fig", "./arm.fig")}")
+      == refused(2, "--out would overwrite the original")
+    expect read_file_bytes("arm.fig") == figure_file.encode(arm())
+  })
+}
+
+test "a bad option is refused" with scenarios {
+  with_tool(() => {
+    options = each("", "-t -1", "-t nan", "-t 0.0001", "-t 1e99", "-t 1 -j 0", "-t 1 -j 1.5")
+    expect run_command("simplify arm.fig -o out.fig {options}").exit_code == 2
+    expect read_file_bytes("out.fig") is none
+  })
+}
+
+test "an output that can't be written is an error, with no report" with scenarios {
+  with_tool(() => {
+    expect run_command("simplify arm.fig -t 1 -o no/out.fig")
+      == refused(3, `"no/out.fig": no such file or folder`)
+  })
+}
+
+test "whatever fails, the output is the old file or the new one" with scenarios {
+  with_tool(() => {
+    write_file("out.fig", figure_file.encode(two_hands()))
+    check_all_or_nothing("simplify arm.fig -o out.fig -t 1", reads: ["show out.fig"])
+  })
+}
+
+table Concurrent | arguments: Str {
+  strict         | "simplify arm.fig -o out.fig -t 1"
+  loose          | "simplify arm.fig -o out.fig -t 100"
+  show           | "show out.fig"
+}
+
+test "two commands at once act as if one ran after the other" (
+  first: Concurrent,
+  second: Concurrent,
+) with scenarios {
+  with_tool(() => check_concurrent(first.arguments, second.arguments))
 }

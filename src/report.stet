@@ -29,7 +29,7 @@ fn sizes(figure: Figure) -> Text {
   "{joint_count(figure.joints.size)}, {poses}, {points}"
 }
 
-pub fn joint_count(count: Int) -> Text { count.with_noun("joint", "joints") }
+fn joint_count(count: Int) -> Text { count.with_noun("joint", "joints") }
 
 // Says what was removed, what the tolerance saved, and where the result differs most.
 pub fn simplification(original: Figure, outcome: Outcome) -> Text {
@@ -42,6 +42,20 @@ pub fn simplification(original: Figure, outcome: Outcome) -> Text {
   if not outcome.rejected.is_empty() { sections.push(removal_table("rejected", outcome.rejected)) }
   sections.push(difference_table(original, worst_parts(original, outcome.figure)))
   sections.join("\n")
+}
+
+// Explains why the joint limit wasn't met.
+pub fn shortfall(outcome: Outcome, limit: Int) -> Text {
+  strings = outcome.figure.joints.count(joint => joint.has_string)
+  reason: Text = if strings > limit {
+    "{strings} have strings"
+  } else if outcome.rejected.is_empty() {
+    "the rest have strings or hold the tree together"
+  } else {
+    "every further removal was rejected"
+  }
+
+  "nothing was written: {outcome.figure.joints.size} joints remain, over the limit of {limit}, as {reason}"
 }
 
 fn removal_table(heading: Str, removals: [Removal]) -> Text {
