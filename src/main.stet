@@ -6,6 +6,7 @@ import ./compare { Distance }
 import ./figure { Figure, Invalid }
 import ./figure_file
 import ./report
+import ./sample
 import ./simplifier { JointLimit }
 
 // Removes joints from an animated figure, and measures how much its performance changes.
@@ -14,6 +15,7 @@ data Options { command: Command }
 type Command =
   | simplify(file: cli.File, Simplify)  // write a figure with fewer joints
   | show(file: cli.File)                // list a figure's joints
+  | sample(Sample)                      // write a figure to try this on
 
 data Simplify {
   out: cli.File,         // where to write the smaller figure
@@ -21,9 +23,13 @@ data Simplify {
   joints: JointLimit?,   // stop at N joints, and fail if more have to stay
 }
 
+data Sample { out: cli.File }
+
 type Tolerance = Distance where it >= 0, "can't be negative"
 
 Options is cli.Cli { command as "COMMAND" }
+
+Sample is cli.Cli { out as "-o --out" }
 
 Simplify is cli.Cli {
   out as "-o --out", tolerance as "-t --tolerance MM", joints as "-j --joints N"
@@ -97,6 +103,7 @@ fn run(command: Command) {
   match command {
     :simplify(file, options) => simplify_file(file.path(), options)
     :show(file) => print(report.overview(load(file.path())))
+    :sample(options) => save(options.out.path(), sample.kasparek())
   }
 }
 

@@ -162,3 +162,16 @@ test "two commands at once act as if one ran after the other" (
 ) with scenarios {
   with_tool(() => check_concurrent(first.arguments, second.arguments))
 }
+
+test "the sample fits in 16 joints within 5 mm, and keeps its strings" with scenarios {
+  with_tool(() => {
+    expect run_command("sample -o k.fig") == CommandResult {}
+    expect run_command("show k.fig").stdout.starts_with("24 joints, 48 poses, 1,536 points\n")
+    expect run_command("simplify k.fig -o small.fig -t 5 -j 16").exit_code == 0
+    kept = joint_names("small.fig")
+    expect kept.size == 16
+    expect ["head", "left wrist", "left knee", "right wrist", "right knee"].all(
+      name => kept.has(name)
+    )
+  })
+}
