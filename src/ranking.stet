@@ -10,8 +10,9 @@ pub data Candidate { joint: Size, heir: Size, distance: Distance }
 // How many parts the poses are split into, for the cores to share.
 const part_count = 16
 
-// Returns every removal that `current` allows, with the least disturbing first. Ties go to the
-// earlier joint, and then to the earlier heir, so a parent is preferred to a child.
+// Returns every removal that `current` allows, with the least disturbing first. In a tie, weights
+// go to a parent before a child, which keeps the joint that really bends. Then the file's order
+// decides.
 pub fn rank(original: Figure, current: Figure) -> List<Candidate> {
   require compare.is_comparable(original, current)
 
@@ -41,7 +42,7 @@ pub fn rank(original: Figure, current: Figure) -> List<Candidate> {
     }
   }
 
-  candidates.sorted_by(candidate => candidate.distance)
+  candidates.sorted_by(candidate => (candidate.distance, candidate.heir > candidate.joint))
 }
 
 // Raises each candidate's worst squared distance to what it would be in this pose. Folding leaves

@@ -1,5 +1,6 @@
-import ./builders { Recipe, arm }
+import ./builders { Recipe, arm, joint, point, pose }
 import ./model
+import ./motion { still, turned }
 
 test "the elbow's weights are best given to the wrist, which moves with it" {
   expect rank(arm(), arm()) == [
@@ -7,6 +8,16 @@ test "the elbow's weights are best given to the wrist, which moves with it" {
     Candidate { joint: 0, heir: 1, distance: 70.711 },
     Candidate { joint: 1, heir: 0, distance: 76.368 },
   ]
+}
+
+test "of two joints that move as one, the one that never bends goes first" {
+  leg = Figure.new(
+    [joint("knee", none, 0.0, true), joint("ankle", 0, 10.0), joint("toe", 1, 20.0)],
+    [pose("", [still, turned(0.0, 0.0, 30.0), still])],
+    [point(15.0, [(1, 10_000)]), point(25.0, [(2, 10_000)])],
+  )
+  expect rank(leg, leg)[..2]
+    == [Candidate { joint: 2, heir: 1, distance: 0 }, Candidate { joint: 1, heir: 2, distance: 0 }]
 }
 
 // Makes the removal, and plays the result with the plain player.
@@ -30,7 +41,14 @@ test "each cost is what the removal really does, after earlier removals too" (re
   loop {
     candidates = rank(original, current)
     expect candidates
-      .map(each_one => (each_one.distance, each_one.joint, each_one.heir))
+      .map(
+        each_one => (
+          each_one.distance,
+          each_one.heir > each_one.joint,
+          each_one.joint,
+          each_one.heir,
+        )
+      )
       .is_sorted()
     expect candidates.size
       == List.filled_by(current.joints.size, at => current.heirs(at).size).sum()
