@@ -34,3 +34,17 @@ test "agrees with a plain player" (recipe: Recipe, seed: u32) {
     else panic("a figure has a point")
   expect (F64(worst.distance.units) / 1000.0 - model.largest_gap(first, second)).abs() <= 0.000501
 }
+
+// The longest chain that the format holds, with every joint shifted as far as it can be.
+fn stretched(direction: F64) -> Figure {
+  far = direction * 1e9
+  Figure.new(
+    List.filled_by(65_535, at => joint("", if at == 0 { none } else { at - 1 })),
+    [pose("", List.filled(65_535, motion.shifted(far, far, far)))],
+    [point(0.0, [(65_534, 10_000)])],
+  )
+}
+
+test "the furthest figures that the format holds can be measured" {
+  expect 220_000_000_000_000 < gaps(stretched(1.0), stretched(-1.0), 0)[0] < 230_000_000_000_000
+}

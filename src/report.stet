@@ -33,9 +33,10 @@ fn joint_count(count: Int) -> Text { count.with_noun("joint", "joints") }
 
 // Says what was removed, what the tolerance saved, and where the result differs most.
 pub fn simplification(original: Figure, outcome: Outcome) -> Text {
-  remaining = outcome.figure.joints.size
+  removed = outcome.removed.size.with_commas()
+  remaining = outcome.figure.joints.size.with_commas()
   var sections: List<Text> = [
-    "Removed {outcome.removed.size} of {joint_count(original.joints.size)}, which leaves {remaining}.\n",
+    "Removed {removed} of {joint_count(original.joints.size)}, which leaves {remaining}.\n",
   ]
 
   if not outcome.removed.is_empty() { sections.push(removal_table("removed", outcome.removed)) }

@@ -1,0 +1,64 @@
+#!/usr/bin/env python3
+"""Runs a large figure through the built program, and one with as many joints as the format holds.
+
+To try another size: large.py JOINTS POSES POINTS"""
+import math
+import os
+import random
+import subprocess
+import sys
+import time
+
+sys.dont_write_bytecode = True
+import player
+
+program = os.environ["PROGRAM"]
+rng = random.Random(1)
+
+
+def vector(reach):
+    return [rng.uniform(-reach, reach) for _ in range(3)]
+
+
+def motion(liveliness):
+    axis = vector(liveliness)
+    return [*axis, math.sqrt(1 - sum(part * part for part in axis)), 0, 0, 0]
+
+
+def make(joint_count, pose_count, point_count):
+    joints = [("root", player.NO_PARENT, True, [0, 0, 0])]
+    for i in range(1, joint_count):
+        joints.append((f"j{i}", rng.randrange(max(0, i - 8), i), i % 20 == 0, vector(200)))
+    liveliness = [rng.choice([0, 0.001, 0.01, 0.1]) for _ in joints]
+    poses = [("take", [motion(amount) for amount in liveliness]) for _ in range(pose_count)]
+    points = []
+    for _ in range(point_count):
+        first = rng.randrange(joint_count - 3)
+        points.append((vector(200), [(first + i, 1000 * (i + 1)) for i in range(4)]))
+    return joints, poses, points
+
+
+def check(size, tolerance, limit):
+    original = make(*size)
+    player.write("in.fig", *original)
+    shown = subprocess.check_output([program, "show", "in.fig"], text=True)
+    assert len(shown.splitlines()) == size[0] + 3
+
+    start = time.time()
+    options = ["-o", "out.fig", "-t", str(tolerance), "-j", str(limit)]
+    report = subprocess.check_output([program, "simplify", "in.fig", *options], text=True)
+    print(size, report.splitlines()[0], f"{time.time() - start:.1f} s")
+
+    smaller = player.read("out.fig")
+    assert len(smaller[0]) == limit and player.strings(smaller) == player.strings(original)
+    for _ in range(min(500, size[1] * size[2])):
+        gap = player.gap(original, smaller, rng.randrange(size[1]), rng.randrange(size[2]))
+        assert gap <= tolerance + 0.000501
+
+
+if len(sys.argv) == 4:
+    size = [int(argument) for argument in sys.argv[1:]]
+    check(size, 1000, size[0] // 5)
+else:
+    check((80, 200, 10_000), 100, 30)
+    check((65_535, 2, 3), 0, 65_533)
