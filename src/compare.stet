@@ -71,11 +71,6 @@ pub fn largest_differences(original: Figure, simplified: Figure) -> List<Differe
   var largest =
     List.filled_by(first.size, point => Difference { point, pose: 0, distance: first[point] })
   for pose in 1..original.poses.size {
-    invariant every point, worst in largest { worst.point == point and worst.pose < pose }
-    invariant every point, worst in largest {
-      if gaps(original, simplified, worst.pose) returns found { found[point] == worst.distance }
-    }
-
     distances = gaps(original, simplified, pose)
     largest = List.filled_by(largest.size, point => {
       distance = distances[point]

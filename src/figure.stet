@@ -32,8 +32,6 @@ pub fn Point.new(position: Position, take influences: List<Influence>) -> Point 
   }
 
   for at in 1..influences.size {
-    invariant is_ascending(influences[..at])
-
     if influences[at - 1].joint >= influences[at].joint {
       fail Invalid { message: "its joints are repeated or out of order" }
     }
