@@ -34,17 +34,24 @@ pub fn arm() -> Figure {
 }
 
 // Any value of this type makes a valid figure, so tests can generate them.
-pub data Recipe { seed: u32, joint_count: Few, pose_count: Few, point_count: Few }
+pub data Recipe { seed: u32, joint_count: Few, pose_count: PoseCount, point_count: Few }
 pub type Few = Int where 1 <= it <= 7
+
+// The ranking splits the poses into 16 parts, so this allows up to three in each.
+pub type PoseCount = Int where 1 <= it <= 40
 
 fn any_vector(edit rng: random.Rng, reach: F64) -> motion.Vector {
   vec3(rng.float() - 0.5, rng.float() - 0.5, rng.float() - 0.5) * (2.0 * reach)
 }
 
-// Some joints hardly move and some move a lot, so that a tolerance allows only some removals.
+// Some joints hardly move and some move a lot, so that a tolerance allows only some removals. A
+// turn may have either sign, and be as far from unit length as the format allows.
 fn any_motion(edit rng: random.Rng, liveliness: F64) -> Motion {
   angles = any_vector(edit rng, liveliness)
-  Motion { ..motion.turned(angles.x, angles.y, angles.z), shift: any_vector(edit rng, liveliness) }
+  scale = [1.0, -1.0, 0.995, 1.0049][rng.below(4)]
+  var turn = motion.turned(angles.x, angles.y, angles.z).turn
+  for edit part in turn.parts { part *= scale }
+  Motion { turn, shift: any_vector(edit rng, liveliness) }
 }
 
 fn any_point(edit rng: random.Rng, joint_count: Int) -> Point {

@@ -1,6 +1,6 @@
 import ./builders { Recipe, arm, joint, point, pose }
 import ./model
-import ./motion { still, turned }
+import ./motion { shifted, still, turned }
 
 test "the elbow's weights are best given to the wrist, which moves with it" {
   expect rank(arm(), arm()) == [
@@ -18,6 +18,19 @@ test "of two joints that move as one, the one that never bends goes first" {
   )
   expect rank(leg, leg)[..2]
     == [Candidate { joint: 2, heir: 1, distance: 0 }, Candidate { joint: 1, heir: 2, distance: 0 }]
+}
+
+test "the worst pose sets the cost, wherever it falls among the parts" {
+  count = each(1, part_count - 1, part_count, part_count + 1, 2 * part_count + 1, 100)
+  for worst in 0..count {
+    // Every other pose lifts the eyelid too, so adding up poses or keeping the last would show.
+    var poses = List.filled(count, pose("", [still, shifted(0.0, 1.0, 0.0)]))
+    poses[worst] = pose("wink", [still, shifted(0.0, 2.0, 0.0)])
+    face = Figure.new([joint("head", none, 0.0, true), joint("eyelid", 0)], poses, [
+      point(0.0, [(1, 10_000)]),
+    ])
+    expect rank(face, face) == [Candidate { joint: 1, heir: 0, distance: 2 }]
+  }
 }
 
 // Makes the removal, and plays the result with the plain player.
