@@ -33,6 +33,29 @@ pub fn arm() -> Figure {
   )
 }
 
+// No point follows the crane, so removing it costs nothing, but that shifts the hook by 5e8 mm more
+// than `reach`. Removing the bell costs 2 mm.
+pub fn crane(reach: F64) -> Figure {
+  Figure.new(
+    [
+      joint("base", none, 0.0, true),
+      joint("crane", 0),
+      joint("hook", 1, 0.0, true),
+      joint("bell", 0),
+    ],
+    [
+      pose("rest", List.filled(4, motion.still)),
+      pose("far", [
+        motion.still,
+        motion.shifted(5e8, 0.0, 0.0),
+        motion.shifted(reach, 0.0, 0.0),
+        motion.shifted(0.0, 2.0, 0.0),
+      ]),
+    ],
+    [point(0.0, [(2, 10_000)]), point(0.0, [(3, 10_000)])],
+  )
+}
+
 // Any value of this type makes a valid figure, so tests can generate them.
 pub data Recipe { seed: u32, joint_count: Few, pose_count: PoseCount, point_count: Few }
 pub type Few = Int where 1 <= it <= 7

@@ -1,8 +1,9 @@
 // These tests run the real main on a simulated machine.
+import file_details
 import server/scenarios {
   CommandResult, check_all_or_nothing, check_concurrent, read_file_bytes, run_command, write_file,
 }
-import ./builders { arm, joint, point, pose }
+import ./builders { arm, crane, joint, point, pose }
 import ./motion
 
 // Runs a test's commands on a machine that has the arm in arm.fig.
@@ -125,6 +126,60 @@ test "the original can't be the output" with scenarios {
     expect run_command("simplify arm.fig -t 1 -o {each("arm.fig", "./arm.fig")}")
       == refused(2, "--out would overwrite the original")
     expect read_file_bytes("arm.fig") == figure_file.encode(arm())
+  })
+}
+
+test "nor can a link to the original, or the file that a linked input leads to" with scenarios {
+  with_tool(() => {
+    file_details.make_symlink("arm.fig", "soft.fig")
+    file_details.make_symlink("soft.fig", "softer.fig")
+    file_details.make_symlink("/here", "folder")
+    file_details.make_hard_link("arm.fig", "hard.fig")
+    link = each("soft.fig", "softer.fig", "folder/arm.fig", "hard.fig")
+    for files in ["arm.fig -o {link}", "{link} -o arm.fig", "soft.fig -o {link}"] {
+      expect run_command("simplify {files} -t 1")
+        == refused(2, "--out would overwrite the original")
+      expect read_file_bytes("arm.fig") == figure_file.encode(arm())
+    }
+  })
+}
+
+test "an output that's a link to a copy of the original replaces the copy" with scenarios {
+  with_tool(() => {
+    write_file("copy.fig", figure_file.encode(arm()))
+    file_details.make_symlink("copy.fig", "link.fig")
+    expect run_command("simplify arm.fig -t 1 -o link.fig").exit_code == 0
+    expect joint_names("copy.fig") == ["shoulder", "wrist"]
+    expect read_file_bytes("arm.fig") == figure_file.encode(arm())
+  })
+}
+
+test "a removal that the format can't hold is listed as rejected, however cheap" with scenarios {
+  stdout = """
+    Removed 1 of 4 joints, which leaves 3.
+
+    removed  weights to     mm
+    bell     base        2.000
+
+    rejected  weights to     mm
+    crane     base        0.000
+
+    differs most at  point  pose      mm
+    bell                 1  1 far  2.000
+
+    """
+  with_tool(() => {
+    write_file("crane.fig", figure_file.encode(crane(5e8 + 1.0)))
+    expect run_command("simplify crane.fig -o out.fig -t 5 -j 2") == CommandResult {
+      exit_code: 1,
+      stdout,
+      stderr: "marionette: nothing was written: 3 joints remain, over the limit of 2, as every further removal was rejected\n",
+    }
+
+    expect read_file_bytes("out.fig") is none
+
+    expect run_command("simplify crane.fig -o out.fig -t 5") == CommandResult { stdout }
+    expect joint_names("out.fig") == ["base", "crane", "hook"]
   })
 }
 

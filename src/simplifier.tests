@@ -1,4 +1,4 @@
-import ./builders { Recipe, arm, joint, point, pose }
+import ./builders { Recipe, arm, crane, joint, point, pose }
 import ./model
 import ./motion { shifted, still }
 
@@ -49,6 +49,18 @@ test "a joint with a string stays, even if nothing follows it" {
     [point(0.0, [(0, 10_000)])],
   )
   expect names(simplify(bare, 1, 1).figure) == ["body", "hook"]
+}
+
+test "a removal whose folded shift is out of range is passed over for a dearer one" {
+  (free, dearer) = (
+    Removal { joint: "crane", heir: "base", distance: 0 },
+    Removal { joint: "bell", heir: "base", distance: 2 },
+  )
+  expect simplify(crane(5e8), 5, 1).removed == [free, dearer]
+
+  outcome = simplify(crane(5e8 + 0.001), 5, 1)
+  expect outcome.removed == [dearer] and outcome.rejected == [free]
+  expect names(outcome.figure) == ["base", "crane", "hook"]
 }
 
 test "a wrong ranking can't get a bad removal through" {

@@ -25,5 +25,19 @@ expect_text err "isn't a figure file"
 expect_exit 2 "$PROGRAM" show missing
 expect_text err 'no such file or folder'
 
+# A real disk's links can't get the original overwritten, whichever of the two names is the input.
+expect_exit 0 "$PROGRAM" sample -o original.fig
+cp original.fig backup.fig
+ln -s original.fig soft.fig
+ln original.fig hard.fig
+ln -s . folder
+for link in soft.fig hard.fig folder/original.fig; do
+  expect_exit 2 "$PROGRAM" simplify original.fig -t 5 -o "$link"
+  expect_text err 'would overwrite the original'
+  expect_exit 2 "$PROGRAM" simplify "$link" -t 5 -o original.fig
+  expect_text err 'would overwrite the original'
+  cmp original.fig backup.fig
+done
+
 expect_exit 0 "$PROGRAM" --help
 expect_text out usage
