@@ -1,4 +1,6 @@
 // An animated figure. Only this module can make or change one, so every figure keeps these rules.
+part proofs/figure
+
 import ./motion { Motion, Vector }
 
 pub const total_weight = 10_000
@@ -131,6 +133,25 @@ pub spec fn string_names(joints: [Joint]) -> [Name] {
   joints.filter(joint => joint.has_string).map(joint => joint.name)
 }
 
+// Returns the place that a remaining joint had before another was removed.
+pub spec fn old_place(joint: Int, removed: Int) -> Int {
+  if joint >= removed { joint + 1 } else { joint }
+}
+
+spec fn weight_in(influences: [Influence], joint: Int) -> Int {
+  influences.sum(influence => if influence.joint == joint { influence.weight } else { 0 })
+}
+
+// The point is where it was. The heir gains the removed joint's weight, and no other weight
+// changes.
+pub spec fn passes_weight(before: Point, after: Point, removed: Int, heir: Int) -> Bool {
+  identical(after.position, before.position) and every joint in 0..max_joints {
+    was = old_place(joint, removed)
+    gained = if was == heir { weight_in(before.influences, removed) } else { 0 }
+    weight_in(after.influences, joint) == weight_in(before.influences, was) + gained
+  }
+}
+
 // Removes a joint, folds its motion into its children, and gives its weights to `heir`. Returns
 // none if a folded motion is too large for the format.
 pub fn Figure.without(self, removed: Size, heir: Size) -> Figure? {
@@ -141,6 +162,10 @@ pub fn Figure.without(self, removed: Size, heir: Size) -> Figure? {
     smaller.joints.size == @joints.size - 1
       and smaller.poses.size == @poses.size
       and smaller.points.size == @points.size
+  }
+
+  claim if result is some(smaller) {
+    every at, point in @points { passes_weight(point, smaller.points[at], removed, heir) }
   }
 
   var poses = List<Pose>()
@@ -171,17 +196,6 @@ fn Figure.joints_without(self, removed: Size) -> List<Joint> {
   joints
 }
 
-proof fn same_strings(a: [Joint], b: [Joint]) {
-  require a.size == b.size
-  require every at in 0..a.size {
-    a[at].name == b[at].name and a[at].has_string == b[at].has_string
-  }
-
-  claim string_names(a) == string_names(b)
-
-  if a.size > 0 { same_strings(a[..a.size - 1], b[..b.size - 1]) }
-}
-
 fn Figure.pose_without(self, pose: Pose, removed: Size) -> Pose? {
   var motions = copy pose.motions
   for at, joint in @joints {
@@ -202,6 +216,8 @@ pub fn Point.weight_on(self, joint: Int) -> Int {
 fn Point.without(self, removed: Size, heir: Size) -> Point {
   require heir != removed
 
+  claim passes_weight(self, result, removed, heir)
+
   proof weights_split(@influences, removed, heir)
   var influences = @influences.filter(other => other.joint < heir and other.joint != removed)
   inherited = @weight_on(heir) + @weight_on(removed)
@@ -211,26 +227,18 @@ fn Point.without(self, removed: Size, heir: Size) -> Point {
 
   influences.append(@influences.filter(other => other.joint > heir and other.joint != removed))
 
-  Point {
-    position: @position,
-    influences: influences.map(other => Influence {
-      ..other,
-      joint: new_place(other.joint, removed),
-    }),
+  renumbered =
+    influences.map(other => Influence { ..other, joint: new_place(other.joint, removed) })
+  prove influences.sum(influence => influence.weight) == total_weight
+  prove renumbered.sum(influence => influence.weight) == total_weight
+  prove every joint in 0..max_joints {
+    was = old_place(joint, removed)
+    gained = if was == heir { weight_in(@influences, removed) } else { 0 }
+    weight_in(renumbered, joint) == weight_in(@influences, was) + gained
+  } by {
+    weight_after_filters(@influences, removed, heir, old_place(joint, removed))
+    weight_after_renumbering(influences, renumbered, removed, joint)
   }
-}
 
-// Each weight is on the heir, on the removed joint, or on another that's before or after the heir.
-proof fn weights_split(influences: [Influence], removed: Size, heir: Size) {
-  require heir != removed
-
-  claim influences.sum(item => item.weight)
-    == influences.sum(item => if item.joint == heir { item.weight } else { 0 })
-      + influences.sum(item => if item.joint == removed { item.weight } else { 0 })
-      + influences
-        .filter(other => other.joint < heir and other.joint != removed)
-        .sum(item => item.weight)
-      + influences
-        .filter(other => other.joint > heir and other.joint != removed)
-        .sum(item => item.weight)
+  Point { position: @position, influences: renumbered }
 }
