@@ -100,7 +100,11 @@ pub fn Figure.heirs(self, joint: Size) -> List<Size> {
   require joint < @joints.size
 
   claim every heir in result { @allows(joint, heir) }
+  claim every heir in 0..@joints.size {
+    if @allows(joint, heir) { result.has(heir) }
+  }
 
+  prove if @joints.size > 1 { @joints[1].parent == 0 }
   if not @can_remove(joint) { return [] }
 
   var heirs = List<Size>()
@@ -112,8 +116,16 @@ pub fn Figure.heirs(self, joint: Size) -> List<Size> {
   heirs
 }
 
+// The joint has no string, and the heir is its parent or its child. A root's is its only child.
 pub spec fn Figure.allows(self, removed: Size, heir: Size) -> Bool {
-  @can_remove(removed) and heir != removed and heir < @joints.size
+  removed < @joints.size
+    and heir < @joints.size
+    and not @joints[removed].has_string
+    and if @joints[removed].parent is some(parent) {
+      heir == parent or @joints[heir].parent == removed
+    } else {
+      every at, joint in @joints { (joint.parent == removed) == (at == heir) }
+    }
 }
 
 fn Figure.can_remove(self, joint: Size) -> Bool {
@@ -152,6 +164,57 @@ pub spec fn passes_weight(before: Point, after: Point, removed: Int, heir: Int) 
   }
 }
 
+// The other joints keep their order, names, strings and pivots. An orphan goes to its grandparent.
+pub spec fn drops_joint(before: [Joint], after: [Joint], removed: Size) -> Bool {
+  removed < before.size and after.size == before.size - 1 and every at, joint in after {
+    was = before[old_place(at, removed)]
+    wanted = if was.parent == removed { before[removed].parent } else { was.parent }
+    is_same_joint(joint, was)
+      and if joint.parent is some(parent) {
+        wanted is some(above) and above == old_place(parent, removed)
+      } else {
+        wanted is none
+      }
+  }
+}
+
+pub spec fn is_same_joint(a: Joint, b: Joint) -> Bool {
+  a.name == b.name and a.has_string == b.has_string and identical(a.pivot, b.pivot)
+}
+
+// Returns what a joint's motion has to become. Only the removed joint's children take on its
+// motion.
+spec fn motion_without(joints: [Joint], pose: Pose, joint: Int, removed: Int) -> Motion? {
+  require pose.motions.size == joints.size, 0 <= joint < joints.size, 0 <= removed < joints.size
+
+  if joints[joint].parent != removed { return pose.motions[joint] }
+  motion.fold(
+    pose.motions[removed],
+    joints[removed].pivot,
+    pose.motions[joint],
+    joints[joint].pivot,
+  )
+}
+
+spec fn folds_pose(joints: [Joint], before: Pose, after: Pose, removed: Size) -> Bool {
+  require before.motions.size == joints.size, removed < joints.size
+
+  after.name == before.name
+    and after.motions.size == joints.size - 1
+    and every at, move in after.motions {
+      identical(motion_without(joints, before, old_place(at, removed), removed), some(move))
+    }
+}
+
+// Says all that a removal does to a figure.
+pub spec fn is_removal(before: Figure, after: Figure, removed: Size, heir: Size) -> Bool {
+  drops_joint(before.joints, after.joints, removed)
+    and after.poses.size == before.poses.size
+    and after.points.size == before.points.size
+    and every at, pose in before.poses { folds_pose(before.joints, pose, after.poses[at], removed) }
+    and every at, point in before.points { passes_weight(point, after.points[at], removed, heir) }
+}
+
 // Removes a joint, folds its motion into its children, and gives its weights to `heir`. Returns
 // none if a folded motion is too large for the format.
 pub fn Figure.without(self, removed: Size, heir: Size) -> Figure? {
@@ -164,10 +227,13 @@ pub fn Figure.without(self, removed: Size, heir: Size) -> Figure? {
       and smaller.points.size == @points.size
   }
 
-  claim if result is some(smaller) {
-    every at, point in @points { passes_weight(point, smaller.points[at], removed, heir) }
+  claim if result is some(smaller) { is_removal(self, smaller, removed, heir) }
+  claim (result is none) == any pose in @poses {
+    any joint in 0..@joints.size { motion_without(@joints, pose, joint, removed) is none }
   }
 
+  prove if @joints.size > 1 { @joints[1].parent == 0 }
+  prove @can_remove(removed)
   var poses = List<Pose>()
   for pose in @poses { poses.push(try @pose_without(pose, removed)) }
 
@@ -182,10 +248,10 @@ fn Figure.joints_without(self, removed: Size) -> List<Joint> {
   proved require @can_remove(removed)
 
   claim string_names(result) == string_names(@joints)
+  claim drops_joint(@joints, result, removed)
 
   others = @joints[..removed] + @joints[removed + 1..]
-  prove @joints == @joints[..removed] + [@joints[removed]] + @joints[removed + 1..]
-  prove string_names(others) == string_names(@joints)
+  proof strings_without(@joints, removed)
   joints = others.map(joint => {
     // An orphan goes to its grandparent.
     parent = if joint.parent == removed { @joints[removed].parent } else { joint.parent }
@@ -197,6 +263,12 @@ fn Figure.joints_without(self, removed: Size) -> List<Joint> {
 }
 
 fn Figure.pose_without(self, pose: Pose, removed: Size) -> Pose? {
+  require pose.motions.size == @joints.size, removed < @joints.size
+
+  claim if result is some(folded) { folds_pose(@joints, pose, folded, removed) }
+  claim (result is none)
+    == any joint in 0..@joints.size { motion_without(@joints, pose, joint, removed) is none }
+
   var motions = copy pose.motions
   for at, joint in @joints {
     if joint.parent == removed {

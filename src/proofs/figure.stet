@@ -1,6 +1,14 @@
 // Lemmas for the claims in figure.stet.
 part of figure
 
+proof fn strings_without(joints: [Joint], removed: Size) {
+  require removed < joints.size, not joints[removed].has_string
+
+  claim string_names(joints[..removed] + joints[removed + 1..]) == string_names(joints)
+
+  prove identical(joints, joints[..removed] + [joints[removed]] + joints[removed + 1..])
+}
+
 proof fn same_strings(a: [Joint], b: [Joint]) {
   require a.size == b.size
   require every at in 0..a.size {
