@@ -11,6 +11,10 @@ pub type Distance = Decimal(3)
 pub data Difference { point: Size, pose: Size, distance: Distance }
 
 pub fn to_distance(millimeters: F64) -> Distance {
+  claim if 0.0 <= millimeters <= 1e9 {
+    (F64(result.units) / 1000.0 - millimeters).abs() <= 0.000502
+  }
+
   thousandths = (millimeters * 1000.0).round().to_int()
     else panic("the format's limits keep every distance under 1e15 mm")
   Distance.units(thousandths)
@@ -20,11 +24,30 @@ pub fn is_comparable(original: Figure, simplified: Figure) -> Bool {
   original.poses.size == simplified.poses.size and original.points.size == simplified.points.size
 }
 
+// That's the distance between the same point of the two figures, in the same pose.
+pub spec fn is_gap(
+  original: Figure,
+  simplified: Figure,
+  pose: Int,
+  point: Int,
+  distance: Distance,
+) -> Bool {
+  is_comparable(original, simplified)
+    and 0 <= pose < original.poses.size
+    and 0 <= point < original.points.size
+    and distance == to_distance(
+      (
+        playback.position(simplified, pose, point) - playback.position(original, pose, point)
+      ).length()
+    )
+}
+
 // Returns how far each point is from where the original has it, in one pose.
 pub fn gaps(original: Figure, simplified: Figure, pose: Int) -> List<Distance> {
   require is_comparable(original, simplified), 0 <= pose < original.poses.size
 
   claim result.size == original.points.size
+  claim every point, distance in result { is_gap(original, simplified, pose, point, distance) }
 
   wanted = playback.placements(original, pose)
   placed = playback.placements(simplified, pose)

@@ -10,6 +10,17 @@ pub type Placement = space.Affine<F64>
 pub fn placements(figure: Figure, pose: Int) -> List<Placement> {
   require 0 <= pose < figure.poses.size
 
+  claim result.size == figure.joints.size
+
+  // Each joint makes its own motion in this pose, about its own pivot, and its parent carries it.
+  claim every at, joint in figure.joints {
+    own = figure.poses[pose].motions[at].about(joint.pivot).to_affine()
+    identical(
+      result[at],
+      if joint.parent is some(parent) { result[parent].times(own) } else { own },
+    )
+  }
+
   var placed = List<Placement>()
   for at, joint in figure.joints {
     own = figure.poses[pose].motions[at].about(joint.pivot).to_affine()
@@ -28,4 +39,11 @@ pub fn locate(point: Point, placed: [Placement]) -> Vector {
   }
 
   sum
+}
+
+// Returns where one point of a figure is in one pose.
+pub spec fn position(figure: Figure, pose: Int, point: Int) -> Vector {
+  require 0 <= pose < figure.poses.size, 0 <= point < figure.points.size
+
+  locate(figure.points[point], placements(figure, pose))
 }
