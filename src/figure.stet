@@ -99,6 +99,7 @@ pub fn Figure.new(
 pub fn Figure.heirs(self, joint: Size) -> List<Size> {
   require joint < @joints.size
 
+  claim is_rising(result)
   claim every heir in result { @allows(joint, heir) }
   claim every heir in 0..@joints.size {
     if @allows(joint, heir) { result.has(heir) }
@@ -114,6 +115,12 @@ pub fn Figure.heirs(self, joint: Size) -> List<Size> {
   }
 
   heirs
+}
+
+pub spec fn is_rising(joints: [Size]) -> Bool {
+  every later in 0..joints.size {
+    every earlier in 0..later { joints[earlier] < joints[later] }
+  }
 }
 
 // The joint has no string, and the heir is its parent or its child. A root's is its only child.

@@ -10,13 +10,36 @@ pub data Candidate { joint: Size, heir: Size, distance: Distance }
 // How many parts the poses are split into, for the cores to share.
 const part_count = 16
 
-// Returns every removal that `current` allows, with the least disturbing first. In a tie, weights
-// go to a parent before a child, which keeps the joint that really bends. Then the file's order
-// decides.
+// The less disturbing goes first. In a tie, weights go to a parent before a child, which keeps the
+// joint that really bends. Then the file's order decides.
+pub spec fn goes_before(a: Candidate, b: Candidate) -> Bool {
+  if a.distance != b.distance { return a.distance < b.distance }
+  if (a.heir < a.joint) != (b.heir < b.joint) { return a.heir < a.joint }
+  a.joint < b.joint or (a.joint == b.joint and a.heir < b.heir)
+}
+
+pub spec fn is_ranked(candidates: [Candidate]) -> Bool {
+  every later in 0..candidates.size {
+    every earlier in 0..later { goes_before(candidates[earlier], candidates[later]) }
+  }
+}
+
+pub spec fn lists(candidates: [Candidate], joint: Int, heir: Int) -> Bool {
+  any candidate in candidates { candidate.joint == joint and candidate.heir == heir }
+}
+
+// Returns every removal that `current` allows, with the best first.
 pub fn rank(original: Figure, current: Figure) -> List<Candidate> {
   require compare.is_comparable(original, current)
 
   claim every candidate in result { current.allows(candidate.joint, candidate.heir) }
+  claim every joint in 0..current.joints.size {
+    every heir in 0..current.joints.size {
+      if current.allows(joint, heir) { lists(result, joint, heir) }
+    }
+  }
+
+  claim is_ranked(result)
 
   heirs = List.filled_by(current.joints.size, joint => current.heirs(joint))
   worst = parallel.fold(
@@ -31,18 +54,68 @@ pub fn rank(original: Figure, current: Figure) -> List<Candidate> {
     },
   )
 
+  candidates = in_file_order(heirs, worst)
+  candidates.sorted_by(candidate => (candidate.distance, candidate.heir > candidate.joint))
+}
+
+fn in_file_order(heirs: [List<Size>], squares: [List<F64>]) -> List<Candidate> {
+  proved require every choices in heirs { figure.is_rising(choices) }
+
+  claim every candidate in result {
+    candidate.joint < heirs.size and heirs[candidate.joint].has(candidate.heir)
+  }
+
+  claim every joint, choices in heirs {
+    every heir in choices { lists(result, joint, heir) }
+  }
+
+  claim is_in_file_order(result)
+
   var candidates = List<Candidate>()
   for joint, choices in heirs {
+    invariant is_in_file_order(candidates)
+    invariant every candidate in candidates {
+      candidate.joint < joint and heirs[candidate.joint].has(candidate.heir)
+    }
+
+    invariant every done in 0..joint {
+      every heir in heirs[done] { lists(candidates, done, heir) }
+    }
+
     for at, heir in choices {
+      invariant is_in_file_order(candidates)
+      invariant every candidate in candidates {
+        candidate.joint <= joint and heirs[candidate.joint].has(candidate.heir)
+      }
+
+      invariant every candidate in candidates {
+        candidate.joint < joint or (at > 0 and candidate.heir <= choices[at - 1])
+      }
+
+      invariant every done in 0..joint {
+        every other in heirs[done] { lists(candidates, done, other) }
+      }
+
+      invariant every done in 0..at { lists(candidates, joint, choices[done]) }
+
       candidates.push(Candidate {
         joint,
         heir,
-        distance: compare.to_distance(worst[joint][at].sqrt()),
+        distance: compare.to_distance(squares[joint][at].sqrt()),
       })
     }
   }
 
-  candidates.sorted_by(candidate => (candidate.distance, candidate.heir > candidate.joint))
+  candidates
+}
+
+spec fn is_in_file_order(candidates: [Candidate]) -> Bool {
+  every later in 0..candidates.size {
+    every earlier in 0..later {
+      (a, b) = (candidates[earlier], candidates[later])
+      a.joint < b.joint or (a.joint == b.joint and a.heir < b.heir)
+    }
+  }
 }
 
 // Raises each candidate's worst squared distance to what it would be in this pose. Folding leaves
