@@ -9,7 +9,61 @@ pub data Removal { joint: Name, heir: Name, distance: Distance }
 
 // `rejected` has the best removal of each joint that the tolerance saved. It's empty if the joint
 // limit was reached first.
-pub data Outcome { figure: Figure, removed: List<Removal>, rejected: List<Removal> }
+pub data Outcome {
+  figure: Figure,
+  removed: List<Removal>,
+  rejected: List<Removal>,
+  steps: ProofOnly<List<Step>> = proof_only([]),  // what each of `removed` did
+}
+
+pub spec data Step { before: Figure, chosen: Candidate, after: Figure }
+
+// A removal is rejected if it costs too much, if the format can't hold it, or if it takes any point
+// past the tolerance.
+spec fn is_rejected(
+  original: Figure,
+  current: Figure,
+  candidate: Candidate,
+  tolerance: Distance,
+) -> Bool {
+  if not current.allows(candidate.joint, candidate.heir) or candidate.distance > tolerance {
+    return true
+  }
+
+  smaller = current.without(candidate.joint, candidate.heir) else return true
+  not compare.stays_within(original, smaller, tolerance)
+}
+
+// The step makes the best removal that isn't rejected.
+spec fn is_best(original: Figure, step: Step, tolerance: Distance) -> Bool {
+  compare.is_comparable(original, step.before)
+    and step.before.allows(step.chosen.joint, step.chosen.heir)
+    and figure.is_removal(step.before, step.after, step.chosen.joint, step.chosen.heir)
+    and step.chosen.distance <= tolerance
+    and ranking.rank(original, step.before).has(step.chosen)
+    and every other in ranking.rank(original, step.before) {
+      if ranking.goes_before(other, step.chosen) {
+        is_rejected(original, step.before, other, tolerance)
+      }
+    }
+}
+
+// Each step starts where the one before it ended.
+spec fn leads(first: Figure, steps: [Step], last: Figure) -> Bool {
+  identical(last, reached(first, steps, steps.size))
+    and every at, step in steps { identical(step.before, reached(first, steps, at)) }
+}
+
+spec fn reached(first: Figure, steps: [Step], count: Int) -> Figure {
+  if 1 <= count <= steps.size { steps[count - 1].after } else { first }
+}
+
+spec fn describes(row: Removal, current: Figure, candidate: Candidate) -> Bool {
+  current.allows(candidate.joint, candidate.heir)
+    and row.joint == current.joints[candidate.joint].name
+    and row.heir == current.joints[candidate.heir].name
+    and row.distance == candidate.distance
+}
 
 // Stops at `limit` joints, or sooner if every removal that's left is rejected.
 pub fn simplify(original: Figure, tolerance: Distance, limit: JointLimit) -> Outcome {
@@ -20,19 +74,38 @@ pub fn simplify(original: Figure, tolerance: Distance, limit: JointLimit) -> Out
   claim result.figure.joints.size + result.removed.size == original.joints.size
   claim result.figure.joints.size >= min(limit, original.joints.size)
 
+  // The figure comes from the original by the listed removals alone, and each was the best.
+  claim leads(original, result.steps, result.figure) and result.steps.size == result.removed.size
+  claim every step in result.steps { is_best(original, step, tolerance) }
+  claim every at, step in result.steps { describes(result.removed[at], step.before, step.chosen) }
+
+  // It doesn't stop early.
+  claim result.figure.joints.size <= limit
+    or every candidate in ranking.rank(original, result.figure) {
+      is_rejected(original, result.figure, candidate, tolerance)
+    }
+
   var current = copy original, removed = List<Removal>()
+  spec var steps: [Step] = []
   while current.joints.size > limit {
+    invariant leads(original, steps, current) and steps.size == removed.size
+    invariant every step in steps { is_best(original, step, tolerance) }
+    invariant every at, step in steps { describes(removed[at], step.before, step.chosen) }
+
     candidates = ranking.rank(original, current)
     (chosen, smaller) = first_accepted(original, current, candidates, tolerance) else {
       rejected = best_of_each_joint(current, candidates)
-      return Outcome { figure: current, removed, rejected }
+      return Outcome { figure: current, removed, rejected, steps: proof_only(steps) }
     }
 
     removed.push(named(current, chosen))
+    spec step = Step { before: current, chosen, after: smaller }
+    prove is_best(original, step, tolerance)
+    spec steps = steps + [step]
     current = smaller
   }
 
-  Outcome { figure: current, removed, rejected: [] }
+  Outcome { figure: current, removed, rejected: [], steps: proof_only(steps) }
 }
 
 // The ranking only proposes. What decides is playing every pose of the figure that would be
@@ -45,8 +118,30 @@ fn first_accepted(
   tolerance: Distance,
 ) -> (Candidate, Figure)? {
   proved require every candidate in candidates { current.allows(candidate.joint, candidate.heir) }
+  proved require ranking.is_ranked(candidates), compare.is_comparable(original, current)
 
-  for candidate in candidates {
+  claim if result is some((chosen, smaller)) {
+    candidates.has(chosen)
+      and chosen.distance <= tolerance
+      and identical(current.without(chosen.joint, chosen.heir), some(smaller))
+      and compare.stays_within(original, smaller, tolerance)
+  }
+
+  claim every other in candidates {
+    is_passed_over = if result is some((chosen, _)) {
+      ranking.goes_before(other, chosen)
+    } else {
+      true
+    }
+
+    if is_passed_over { is_rejected(original, current, other, tolerance) }
+  }
+
+  for at, candidate in candidates {
+    invariant every earlier in 0..at {
+      is_rejected(original, current, candidates[earlier], tolerance)
+    }
+
     if candidate.distance > tolerance { break }
 
     smaller = current.without(candidate.joint, candidate.heir) else continue

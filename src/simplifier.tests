@@ -18,7 +18,8 @@ test "a removal may reach the tolerance, but not exceed it" {
 
 test "it stops at the limit, and leaves a figure that fits as it is" {
   expect simplify(arm(), 1000, 2).removed.size == 1
-  expect simplify(arm(), 1000, each(3, 4)) == Outcome { figure: arm(), removed: [], rejected: [] }
+  outcome = simplify(arm(), 1000, each(3, 4))
+  expect outcome.figure == arm() and outcome.removed == [] and outcome.rejected == []
 }
 
 test "small errors can't add up past the tolerance" {
