@@ -1,6 +1,7 @@
 // Removes joints one at a time, always taking the removal that disturbs the poses least.
 import ./compare { Distance }
 import ./figure { Figure, Name }
+import ./lineage
 import ./ranking { Candidate }
 
 pub type JointLimit = Int where it >= 1
@@ -13,7 +14,8 @@ pub data Outcome {
   figure: Figure,
   removed: List<Removal>,
   rejected: List<Removal>,
-  steps: ProofOnly<List<Step>> = proof_only([]),  // what each of `removed` did
+  steps: ProofOnly<List<Step>> = proof_only([]),   // what each of `removed` did
+  origins: ProofOnly<List<Int>> = proof_only([]),  // each remaining joint's number in the original
 }
 
 pub spec data Step { before: Figure, chosen: Candidate, after: Figure }
@@ -73,6 +75,7 @@ pub fn simplify(original: Figure, tolerance: Distance, limit: JointLimit) -> Out
   claim compare.is_comparable(original, result.figure)
   claim result.figure.joints.size + result.removed.size == original.joints.size
   claim result.figure.joints.size >= min(limit, original.joints.size)
+  claim lineage.descends(original, result.figure, result.origins)
 
   // The figure comes from the original by the listed removals alone, and each was the best.
   claim leads(original, result.steps, result.figure) and result.steps.size == result.removed.size
@@ -87,7 +90,10 @@ pub fn simplify(original: Figure, tolerance: Distance, limit: JointLimit) -> Out
 
   var current = copy original, removed = List<Removal>()
   spec var steps: [Step] = []
+  spec var origins = range_list(0, original.joints.size)
+  proof lineage.descends_from_itself(original)
   while current.joints.size > limit {
+    invariant lineage.descends(original, current, origins)
     invariant leads(original, steps, current) and steps.size == removed.size
     invariant every step in steps { is_best(original, step, tolerance) }
     invariant every at, step in steps { describes(removed[at], step.before, step.chosen) }
@@ -95,17 +101,33 @@ pub fn simplify(original: Figure, tolerance: Distance, limit: JointLimit) -> Out
     candidates = ranking.rank(original, current)
     (chosen, smaller) = first_accepted(original, current, candidates, tolerance) else {
       rejected = best_of_each_joint(current, candidates)
-      return Outcome { figure: current, removed, rejected, steps: proof_only(steps) }
+      return Outcome {
+        figure: current,
+        removed,
+        rejected,
+        steps: proof_only(steps),
+        origins: proof_only(origins),
+      }
     }
 
     removed.push(named(current, chosen))
     spec step = Step { before: current, chosen, after: smaller }
     prove is_best(original, step, tolerance)
     spec steps = steps + [step]
+    proof lineage.descends_after_removal(
+      original, current, smaller, origins, chosen.joint, chosen.heir,
+    )
+    spec origins = origins.without(chosen.joint)
     current = smaller
   }
 
-  Outcome { figure: current, removed, rejected: [], steps: proof_only(steps) }
+  Outcome {
+    figure: current,
+    removed,
+    rejected: [],
+    steps: proof_only(steps),
+    origins: proof_only(origins),
+  }
 }
 
 // The ranking only proposes. What decides is playing every pose of the figure that would be

@@ -64,6 +64,15 @@ test "a removal whose folded shift is out of range is passed over for a dearer o
   expect names(outcome.figure) == ["base", "crane", "hook"]
 }
 
+test "of joints that share a name, the one with the string is the one that stays" {
+  twins = Figure.new(
+    [joint("x", none, 1.0), joint("x", 0, 2.0), joint("x", 1, 3.0, true), joint("x", 1, 4.0)],
+    [pose("", [still, still, still, still])],
+    [point(0.0, [(3, 10_000)])],
+  )
+  expect simplify(twins, 0, 1).figure.joints == [joint("x", none, 3.0, true)]
+}
+
 test "a wrong ranking can't get a bad removal through" {
   (bad, good) =
     (Candidate { joint: 1, heir: 0, distance: 0 }, Candidate { joint: 1, heir: 2, distance: 0 })
