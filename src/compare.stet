@@ -11,6 +11,7 @@ pub type Distance = Decimal(3)
 pub data Difference { point: Size, pose: Size, distance: Distance }
 
 pub fn to_distance(millimeters: F64) -> Distance {
+  claim if not (millimeters < 0.0) { result >= 0 }
   claim if 0.0 <= millimeters <= 1e9 {
     (F64(result.units) / 1000.0 - millimeters).abs() <= 0.000502
   }
@@ -47,6 +48,7 @@ pub fn gaps(original: Figure, simplified: Figure, pose: Int) -> List<Distance> {
   require is_comparable(original, simplified), 0 <= pose < original.poses.size
 
   claim result.size == original.points.size
+  claim every distance in result { distance >= 0 }
   claim every point, distance in result { is_gap(original, simplified, pose, point, distance) }
 
   wanted = playback.placements(original, pose)
@@ -82,6 +84,10 @@ pub fn largest_differences(original: Figure, simplified: Figure) -> List<Differe
 
   claim result.size == original.points.size
   claim every point, worst in result { worst.point == point and worst.pose < original.poses.size }
+  claim every worst in result {
+    worst.distance >= 0 and is_gap(original, simplified, worst.pose, worst.point, worst.distance)
+  }
+
   claim every point, worst in result {
     if gaps(original, simplified, worst.pose) returns found { found[point] == worst.distance }
   }

@@ -70,6 +70,10 @@ fn removal_table(heading: Str, removals: [Removal]) -> Text {
 
 // Returns the joint that a point follows most, which names the part of the body that it's in.
 fn part_of(point: Point) -> Size {
+  claim any heaviest in point.influences {
+    heaviest.joint == result and every other in point.influences { other.weight <= heaviest.weight }
+  }
+
   heaviest = point.influences.max_by(influence => influence.weight)
     else panic("weights that add up to the total can't be empty")
   heaviest.joint
@@ -78,14 +82,85 @@ fn part_of(point: Point) -> Size {
 // Returns the largest differences, worst first. Each is in another part of the body, since the
 // neighbors of the worst point would otherwise fill the list.
 fn worst_parts(original: Figure, simplified: Figure) -> List<Difference> {
+  require compare.is_comparable(original, simplified)
+
+  claim result.size <= 5
+  claim every row in result {
+    row.distance > 0 and compare.is_gap(original, simplified, row.pose, row.point, row.distance)
+  }
+
+  claim every later in 0..result.size {
+    every earlier in 0..later {
+      result[earlier].distance >= result[later].distance
+        and part_of(original.points[result[earlier].point])
+          != part_of(original.points[result[later].point])
+    }
+  }
+
+  // Nothing differs by more than the first row says, or at all if there are no rows.
+  claim compare.stays_within(
+    original,
+    simplified,
+    if result.is_empty() { 0 } else { result[0].distance },
+  )
+
+  // A point that differs is only left out for a row of its own part, or five rows, that are as bad.
+  claim every worst in compare.largest_differences(original, simplified) {
+    is_covered(original, result, worst)
+  }
+
   differences = compare.largest_differences(original, simplified)
   var worst = List<Difference>(), parts = Set<Size>()
-  for difference in differences.sorted_by(each_one => -each_one.distance) {
+  sorted = differences.sorted_by(each_one => -each_one.distance)
+  prove every row in sorted {
+    row.distance >= 0 and compare.is_gap(original, simplified, row.pose, row.point, row.distance)
+  }
+
+  for at, difference in sorted {
+    invariant worst.size <= 5
+    invariant if at == 0 { worst.is_empty() } else { worst.size > 0 and worst[0] == sorted[0] }
+    invariant every row in worst {
+      row.distance > 0 and compare.is_gap(original, simplified, row.pose, row.point, row.distance)
+    }
+
+    invariant every row in worst {
+      every later in at..sorted.size { row.distance >= sorted[later].distance }
+    }
+
+    invariant every row in worst { parts.has(part_of(original.points[row.point])) }
+    invariant every part in parts {
+      any row in worst { part_of(original.points[row.point]) == part }
+    }
+
+    invariant every later in 0..worst.size {
+      every earlier in 0..later {
+        worst[earlier].distance >= worst[later].distance
+          and part_of(original.points[worst[earlier].point])
+            != part_of(original.points[worst[later].point])
+      }
+    }
+
+    invariant every done in 0..at { has_row_for(original, worst, sorted[done]) }
+
     if difference.distance == 0 or worst.size == max_differences { break }
     if parts.add(part_of(original.points[difference.point])) { worst.push(difference) }
   }
 
   worst
+}
+
+spec fn is_covered(original: Figure, rows: [Difference], difference: Difference) -> Bool {
+  difference.distance == 0
+    or has_row_for(original, rows, difference)
+    or (rows.size == 5 and rows[4].distance >= difference.distance)
+}
+
+spec fn has_row_for(original: Figure, rows: [Difference], difference: Difference) -> Bool {
+  difference.point < original.points.size and any row in rows {
+    row.point < original.points.size
+      and row.distance >= difference.distance
+      and part_of(original.points[row.point]) == part_of(original.points[difference.point])
+  }
 }
 
 fn difference_table(original: Figure, differences: [Difference]) -> Text {
