@@ -60,6 +60,8 @@ fn save(path: Path, figure: Figure) {
 }
 
 fn print(text: Str) {
+  claim if succeeds { io.printed() == text.bytes }
+
   io.with_stdout(add => add(text)) catch e {
     fail Failure { trouble: :lost_output, message: "the report is incomplete: {e}" }
   }
@@ -77,6 +79,27 @@ fn simplify_file(path: Path, options: Simplify) {
   }
 
   claim before save(out, _) { io.is_same_file(path, out) returned false }
+
+  // What's saved is the outcome for the input and these options, so simplify's claims hold of it.
+  claim before load(input) { identical(input, path) }
+  claim before save(out, saved) {
+    identical(out, options.out.path())
+      and last load returned original
+      and identical(
+        saved,
+        simplifier.simplify(original, options.tolerance, options.joints else 1).figure,
+      )
+  }
+
+  // The report is about the figure that was saved, and it's all that's printed.
+  claim save.calls.size <= 1
+  claim if succeeds {
+    last load returned original
+      and last simplifier.simplify returned outcome
+      and last save(_, saved) returned _
+      and identical(saved, outcome.figure)
+      and io.printed() == report.simplification(original, outcome).bytes
+  }
 
   original = load(path)
   out = options.out.path()

@@ -33,6 +33,8 @@ fn joint_count(count: Int) -> Text { count.with_noun("joint", "joints") }
 
 // Says what was removed, what the tolerance saved, and where the result differs most.
 pub fn simplification(original: Figure, outcome: Outcome) -> Text {
+  claim result.ends_with(difference_table(original, worst_parts(original, outcome.figure)))
+
   removed = outcome.removed.size.with_commas()
   remaining = outcome.figure.joints.size.with_commas()
   var sections: List<Text> = [
@@ -164,10 +166,31 @@ spec fn has_row_for(original: Figure, rows: [Difference], difference: Difference
 }
 
 fn difference_table(original: Figure, differences: [Difference]) -> Text {
+  claim if differences.is_empty() {
+    result == "No point differs in any pose.\n"
+  } else {
+    result == unicode.format_table(difference_rows(original, differences), [
+      :left,
+      :right,
+      :left,
+      :right,
+    ])
+  }
+
   if differences.is_empty() { return "No point differs in any pose.\n" }
 
+  unicode.format_table(difference_rows(original, differences), [:left, :right, :left, :right])
+}
+
+fn difference_rows(original: Figure, differences: [Difference]) -> List<List<Text>> {
+  claim result.size == differences.size + 1
+  claim every at, difference in differences { shows(original, result[at + 1], difference) }
+
   var rows: List<List<Text>> = [["differs most at", "point", "pose", "mm"]]
-  for difference in differences {
+  for at, difference in differences {
+    invariant rows.size == at + 1
+    invariant every done in 0..at { shows(original, rows[done + 1], differences[done]) }
+
     rows.push([
       original.joints[part_of(original.points[difference.point])].name,
       "{difference.point}",
@@ -176,5 +199,16 @@ fn difference_table(original: Figure, differences: [Difference]) -> Text {
     ])
   }
 
-  unicode.format_table(rows, [:left, :right, :left, :right])
+  rows
+}
+
+spec fn shows(original: Figure, row: [Text], difference: Difference) -> Bool {
+  row is [part, point, pose, distance]
+    and original.points.get(difference.point) is some(place)
+    and original.joints.get(part_of(place)) is some(joint)
+    and original.poses.get(difference.pose) is some(moment)
+    and part == joint.name
+    and point == "{difference.point}"
+    and pose == "{difference.pose} {moment.name}"
+    and distance == "{difference.distance}"
 }
