@@ -43,7 +43,36 @@ table Trouble     | exit_code: u8 {
 
 data Failure { trouble: Trouble, message: Text }
 
+// The only change that the program makes to any file is one io.save, which is all or nothing.
+claim never uses files except [files.read, io.save]
+claim before io.save(_, _, durable) { durable and io.save never called }
+
+// It goes where --out says. `simplify` has found that that isn't the input, and `show` never saves.
+claim before io.save(out, _, _) {
+  any cli.read<Options>(_, _, _, _, _) returned options {
+    match options.command {
+      :simplify(file, chosen) =>
+        identical(out, chosen.out.path()) and io.is_same_file(file.path(), out) returned false
+      :sample(chosen) => identical(out, chosen.out.path())
+      :show(_) => false
+    }
+  }
+}
+
+// Nor does anything come between the command line and the claims of simplify_file.
+claim before simplify_file(path, chosen) {
+  any cli.read<Options>(_, _, _, _, _) returned options {
+    options.command is :simplify(file, given)
+      and identical(path, file.path())
+      and identical(chosen, given)
+  }
+}
+
 fn load(path: Path) -> Figure {
+  claim if succeeds {
+    last io.read(path, _) returned file and identical(result, figure_file.decode(file))
+  }
+
   file = io.read(path) catch e { fail Failure { trouble: :bad_input, message: "{e}" } }
   figure_file.decode(file) catch Invalid(e) {
     fail Failure { trouble: :bad_input, message: "\"{path}\": {e.message}" }
@@ -52,6 +81,9 @@ fn load(path: Path) -> Figure {
 
 // A figure is only written if its bytes read back as the figure that was measured.
 fn save(path: Path, figure: Figure) {
+  claim before io.save(out, file, _) { identical(out, path) and figure_file.decode(file) == figure }
+  claim if succeeds { io.save returned _ }
+
   file = figure_file.encode(figure)
   read_back = figure_file.decode(file) catch e { panic("the output can't be read: {e.message}") }
   if read_back != figure { panic("the output doesn't read back the same") }
