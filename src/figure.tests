@@ -48,6 +48,13 @@ test "a figure with nothing to measure is refused" {
   expect refusal(() => { _ = Figure.new(good.joints, good.poses, []) }) == message
 }
 
+test "a figure has no more joints than the format can number" {
+  var parents: List<Size?> = List.filled_by(65_535, at => if at == 0 { none } else { 0 })
+  expect refusal_of_parents(parents) == "accepted"
+  parents.push(0)
+  expect refusal_of_parents(parents) == "there are over 65535 joints"
+}
+
 test "a joint's heirs are its parent and children, unless it has a string or holds the tree together" {
   expect arm().heirs(0) == [1] and arm().heirs(1) == [0, 2] and arm().heirs(2) == []
 

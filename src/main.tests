@@ -3,7 +3,8 @@ import file_details
 import server/scenarios {
   CommandResult, check_all_or_nothing, check_concurrent, read_file_bytes, run_command, write_file,
 }
-import ./builders { arm, crane, joint, point, pose }
+import ./builders { Recipe, arm, crane, joint, point, pose }
+import ./model
 import ./motion
 
 // Runs a test's commands on a machine that has the arm in arm.fig.
@@ -228,5 +229,41 @@ test "the sample fits in 16 joints within 5 mm, and keeps its strings" with scen
     expect ["head", "left wrist", "left knee", "right wrist", "right knee"].all(
       name => kept.has(name)
     )
+  })
+}
+
+// Returns the words of each row in the report's table of differences.
+fn difference_words(stdout: Str) -> List<List<Text>> {
+  (_, some(rows)) = stdout.cut_text("differs most at") else return []
+  rows.lines()[1..].map(line => line.words().map(word => "{word}"))
+}
+
+test "by the plain player, the saved file is within the tolerance and differs as printed" (
+  recipe: Recipe,
+  millimeters: u8,
+) with scenarios {
+  with_tool(() => {
+    original = recipe.figure()
+    write_file("in.fig", figure_file.encode(original))
+    result = run_command("simplify in.fig -o out.fig -t {millimeters}")
+    expect result.exit_code == 0
+    saved = figure_file.decode(read_file_bytes("out.fig") else panic("the file wasn't written"))
+    (total, left) = (original.joints.size, saved.joints.size)
+    expect result.stdout.starts_with("Removed {total - left} of {total} joint")
+    expect result.stdout.contains(", which leaves {left}.\n")
+
+    // A row reads "joint 2  5  17 pose 17  0.250".
+    printed = difference_words(result.stdout).map(words => {
+      [_, _, at, moment, _, pose_name, distance] = words else panic("a row has seven words")
+      (some(at_point), some(at_pose), some(size)) =
+        (at.to_int(), moment.to_int(), distance.to_float()) else panic("those are numbers")
+      gap = model.position(original, at_pose, at_point) - model.position(saved, at_pose, at_point)
+      expect pose_name == moment and (gap.length() - size).abs() <= 0.000501
+      size
+    })
+
+    largest = model.largest_gap(original, saved)
+    expect largest <= F64(millimeters) + 0.000501
+    expect (largest - (printed.first() else 0.0)).abs() <= 0.000501
   })
 }

@@ -1,3 +1,4 @@
+import vectors { vec3 }
 import ./builders { Recipe, arm, crane, joint, point, pose }
 import ./model
 import ./motion { shifted, still }
@@ -98,5 +99,43 @@ test "by the plain player, the result is within the tolerance, and no further re
       further = smaller.without(at, heir) else panic("these figures are small")
       expect model.largest_gap(original, further) > F64(millimeters)
     }
+  }
+}
+
+test "after all removals, the joints that remain move just as they did" (recipe: Recipe) {
+  original = recipe.figure()
+  smaller = simplify(original, each(5, 50, 1_000_000), 1).figure
+  for now, kept in smaller.joints {
+    was = original.joints.find_where(other => other.name == kept.name) else panic("a new joint")
+    for at in 0..original.poses.size {
+      // Three points that aren't in a line fix a rigid motion.
+      for probe in [vec3(500.0, 0.0, 0.0), vec3(0.0, 500.0, 0.0), vec3(0.0, 0.0, 500.0)] {
+        gap = model.place(smaller, at, now, probe) - model.place(original, at, was, probe)
+        expect gap.length() < 1e-9
+      }
+    }
+  }
+}
+
+test "the rejected list has each removable joint once, with its best heir" (
+  recipe: Recipe,
+  millimeters: u8,
+) {
+  original = recipe.figure()
+  outcome = simplify(original, Distance.units(Int(millimeters) * 100), 1)
+  joints = outcome.figure.joints
+  candidates = ranking.rank(original, outcome.figure)
+  expect outcome.rejected.map(row => row.distance).is_sorted()
+  for at, kept in joints {
+    best = candidates
+      .filter(candidate => candidate.joint == at)
+      .first_items(1)
+      .map(candidate => Removal {
+        joint: kept.name,
+        heir: joints[candidate.heir].name,
+        distance: candidate.distance,
+      })
+
+    expect outcome.rejected.filter(row => row.joint == kept.name) == best
   }
 }
