@@ -84,6 +84,38 @@ test "each fault is named, with its place" {
   expect refusal_with(132, [9, 0]) == "point 0: its weights add up to 9, and not 10000"
 }
 
+test "each part of a vector may reach 1e9 either way, but not pass it" {
+  (start, place) = each(
+    (22, "joint 0: its pivot"),
+    (80, "pose 0: joint 0: its shift"),
+    (104, "point 0: its position"),
+  )
+  at = start + 8 * each(0..3)
+  limit = each(1e9, -1e9)
+  expect refusal_with(at, limit.bits().le_bytes()) == "accepted"
+  expect refusal_with(at, (limit.bits() + 1).le_bytes()) == "{place} is out of range"
+}
+
+test "a turn's squared length has to be from 0.99 to 1.01" {
+  // This sets w, and the turn's other parts are 0.
+  expect refusal_with(72, each(0.990001, 1.009999).sqrt().bits().le_bytes()) == "accepted"
+  expect refusal_with(72, each(0.989999, 1.010001).sqrt().bits().le_bytes())
+    == "pose 0: joint 0: its turn isn't a unit quaternion"
+}
+
+test "the longest names, and a point that follows as many joints as it can, read back" {
+  name = "ř".repeat(127) + "!"
+  wide = Figure.new(
+    List.filled_by(
+      10_000,
+      at => joint(if at == 0 { name } else { "" }, if at == 0 { none } else { at - 1 }),
+    ),
+    [pose(name, List.filled(10_000, motion.still))],
+    [point(0.0, List.filled_by(10_000, at => (at, 1)))],
+  )
+  expect name.size == 255 and decode(encode(wide)) == wide
+}
+
 test "whatever is accepted is written back the same" (changes: List<(u16, u8)>) {
   var body = body_of(arm())
   for (at, byte) in changes { body[Int(at) % body.size] = byte }

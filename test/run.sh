@@ -39,5 +39,13 @@ for link in soft.fig hard.fig folder/original.fig; do
   cmp original.fig backup.fig
 done
 
+# The figure is saved before the report is printed, so a lost report is an error that leaves it.
+if [ -w /dev/full ]; then
+  expect_exit 0 "$PROGRAM" simplify original.fig -t 5 -o reported.fig
+  expect_exit 3 sh -c '"$PROGRAM" simplify original.fig -t 5 -o unreported.fig > /dev/full'
+  expect_text err 'the report is incomplete'
+  cmp reported.fig unreported.fig
+fi
+
 expect_exit 0 "$PROGRAM" --help
 expect_text out usage
