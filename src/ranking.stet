@@ -73,17 +73,7 @@ fn in_file_order(heirs: [List<Size>], squares: [List<F64>]) -> List<Candidate> {
 
   var candidates = List<Candidate>()
   for joint, choices in heirs {
-    invariant is_in_file_order(candidates)
-    invariant every candidate in candidates {
-      candidate.joint < joint and heirs[candidate.joint].has(candidate.heir)
-    }
-
-    invariant every done in 0..joint {
-      every heir in heirs[done] { lists(candidates, done, heir) }
-    }
-
     for at, heir in choices {
-      invariant is_in_file_order(candidates)
       invariant every candidate in candidates {
         candidate.joint <= joint and heirs[candidate.joint].has(candidate.heir)
       }

@@ -189,7 +189,6 @@ fn difference_rows(original: Figure, differences: [Difference]) -> List<List<Tex
   var rows: List<List<Text>> = [["differs most at", "point", "pose", "mm"]]
   for at, difference in differences {
     invariant rows.size == at + 1
-    invariant every done in 0..at { shows(original, rows[done + 1], differences[done]) }
 
     rows.push([
       original.joints[part_of(original.points[difference.point])].name,

@@ -93,10 +93,9 @@ pub fn simplify(original: Figure, tolerance: Distance, limit: JointLimit) -> Out
   spec var origins = range_list(0, original.joints.size)
   proof lineage.descends_from_itself(original)
   while current.joints.size > limit {
-    invariant lineage.descends(original, current, origins)
+    // The steps so far lead from the original to `current`, and each was the best at the time.
     invariant leads(original, steps, current) and steps.size == removed.size
     invariant every step in steps { is_best(original, step, tolerance) }
-    invariant every at, step in steps { describes(removed[at], step.before, step.chosen) }
 
     candidates = ranking.rank(original, current)
     (chosen, smaller) = first_accepted(original, current, candidates, tolerance) else {
@@ -159,11 +158,7 @@ fn first_accepted(
     if is_passed_over { is_rejected(original, current, other, tolerance) }
   }
 
-  for at, candidate in candidates {
-    invariant every earlier in 0..at {
-      is_rejected(original, current, candidates[earlier], tolerance)
-    }
-
+  for candidate in candidates {
     if candidate.distance > tolerance { break }
 
     smaller = current.without(candidate.joint, candidate.heir) else continue

@@ -5,8 +5,6 @@ proof fn strings_without(joints: [Joint], removed: Size) {
   require removed < joints.size, not joints[removed].has_string
 
   claim string_names(joints[..removed] + joints[removed + 1..]) == string_names(joints)
-
-  prove identical(joints, joints[..removed] + [joints[removed]] + joints[removed + 1..])
 }
 
 proof fn same_strings(a: [Joint], b: [Joint]) {

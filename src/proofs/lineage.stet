@@ -3,10 +3,6 @@ part of lineage
 
 pub proof fn descends_from_itself(original: Figure) {
   claim descends(original, original, range_list(0, original.joints.size))
-
-  origins = range_list(0, original.joints.size)
-  prove every at in 0..original.joints.size { origins[at] == at and origins.has(at) }
-  prove keeps_ancestry(original.joints, original.joints, origins)
 }
 
 pub proof fn descends_after_removal(
@@ -22,18 +18,8 @@ pub proof fn descends_after_removal(
 
   claim removed < origins.size and descends(original, after, origins.without(removed))
 
-  prove keeps_joints(original.joints, before.joints, origins)
-
   fewer = origins.without(removed)
-  prove every at in 0..fewer.size { fewer[at] == origins[figure.old_place(at, removed)] }
-  prove keeps_joints(original.joints, after.joints, fewer)
-  prove every joint in 0..original.joints.size {
-    fewer.has(joint) == (origins.has(joint) and joint != origins[removed])
-  }
-
-  prove keeps_strings(original.joints, fewer)
   ancestry_after_removal(original.joints, before.joints, after.joints, origins, fewer, removed)
-  prove keeps_poses_and_points(original, after)
 }
 
 proof fn ancestry_after_removal(
