@@ -25,10 +25,12 @@
 - The root can be removed only if it has exactly one child, which becomes the root.
 - Of removals that cost the same, one that gives its weights to a parent goes first, and then the
   file's order decides. A removal that costs exactly the tolerance is allowed.
-- A removal is also rejected if a folded shift would be outside the format's range.
+- A removal is also rejected if a folded shift would be outside the format's range. The report
+  still gives its cost, so a rejected row may be under the tolerance.
+- The `rejected` table lists each joint once, with its cheapest heir.
 - The joints that remain keep their order, names and pivots, and are numbered afresh. Poses and
   points keep their numbers. Names are only labels, and needn't be unique.
 - The report lists at most five differences, one for each part of the body. A point's part is the
   original joint that has most of its weight. Differences of 0 are left out.
-- An existing output file is replaced, unless it's the input. The figure is saved before the report
-  is printed.
+- An existing output file is replaced, unless it's the input or a link to it. The figure is saved
+  before the report is printed.

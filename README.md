@@ -39,23 +39,60 @@ Time grows with joints removed × poses × points. On four cores, taking 50 join
 200 poses and 10,000 points takes 2 s, and taking 160 from one with 500 and 50,000 takes 95 s.
 
 ## What's proved
-- In every figure that's read or made, each point's weights add up to 10,000, on joints that exist.
-- In every such figure, the joints form one tree, and parents precede their children.
-- The figure that `simplify` saves has all the original's joints with strings, and no more joints
-  than `--joints`. Simplifying keeps the number of poses and of points.
-- That figure is either the original, or was measured against the original at every point in every
-  pose, and is within the tolerance. This holds because each removal is checked as the program runs.
-  The geometry that does the measuring is only tested.
-- Each point's largest measured difference is found, with a pose that has it. Choosing and printing
-  the report's rows is only tested.
-- `simplify` only saves after finding that the output isn't the input's file.
+The proofs cover which joints, poses and points are used, and what's done with the measurements.
+They stop at the geometry, which is only tested: turning a joint, folding two motions into one,
+averaging a point's places, and working out a removal's cost. They don't say that a run finishes.
+
+**Every figure that's read or made**
+- Each point's weights add up to 10,000, on joints that exist.
+- The joints form one tree, and parents precede their children.
+
+**Each removal**
+- The joint has no string, and its heir is its parent or one of its children.
+- The heir gains just the removed joint's weight. Every other weight, and each point's position at
+  rest, is unchanged.
+- In each pose, the removed joint's motion is folded into each of its children's. Every other
+  motion is unchanged.
+- It's the cheapest that isn't rejected, with ties settled as NOTES.md says. Every allowed removal
+  is considered, and one is only rejected if its cost is over the tolerance, if a fold is refused,
+  or if some point is measured past the tolerance.
+
+**The figure that `simplify` saves**
+- It comes from the input by such removals alone. They stop only at `--joints`, or when every one
+  that's left is rejected. They never go below `--joints`, and nothing is saved that's above it.
+- It has every joint with a string. Its joints keep their order, names and pivots, and each hangs
+  from its nearest remaining ancestor. That holds even if names are repeated.
+- It has every pose and every point, in their order.
+- It's either the original, or each of its points was measured against the same point of the
+  original, in every pose, and is within the tolerance. This holds because each removal is checked
+  as the program runs.
+
+**The report**
+- When `simplify` succeeds, all that it has printed is the report on the figure that it saved, and
+  that ends with the table of differences.
+- Each row of that table gives a point, a pose, and the distance that's measured there. No point
+  in any pose differs by more than the first row says, or at all if there are no rows.
+- The rows are worst first, and each is another part of the body. A point that differs is only left
+  out for a row of its own part, or five rows, that are at least as bad.
+
+**Files**
+- A run changes at most one file, the one that `--out` names, by one all-or-nothing save. `show`
+  changes none.
+- `simplify` only saves after finding that the output isn't the input's file. It looks once, before
+  it simplifies, so that doesn't cover a link that another program makes meanwhile.
 
 ## What's checked on every run
-- The bytes that are saved read back as the figure that was measured.
+- Each removal is within the tolerance, by replaying every pose.
+- The bytes that are saved read back as the figure that was measured. It's proved that no save
+  skips this check.
 
 ## What's only tested
 - Playing poses and measuring distances, against two independent players, one of them in Python.
-- That folding leaves the other joints moving as they did, and that the weights go to the heir.
-- That the cheapest removal is chosen, and that it doesn't stop while the tolerance allows another.
-- The file's layout, and refusing damaged files.
+- That folding leaves the other joints moving as they did, and is only refused if a shift would be
+  out of range.
+- That each removal's cost is what it really does to the joint's points, in the worst pose.
+- Which rows the `rejected` table has, and how the rest of the report is worded and laid out.
+- That a good command is accepted, and the exit codes.
+- The file's layout and limits, and refusing damaged files.
+- That a symbolic or hard link to the input is recognized as the input.
 - That a kill, a power loss or a second run leaves the old output or the new one, and never a part.
