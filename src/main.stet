@@ -45,6 +45,8 @@ data Failure { trouble: Trouble, message: Text }
 
 // The only change that the program makes to any file is one io.save, which is all or nothing.
 claim never uses files except [files.read, io.save]
+claim never uses io.save except [save]
+claim never uses save except [simplify_file, save_sample]
 claim before io.save(_, _, durable) { durable and io.save never called }
 
 // It goes where --out says. `simplify` has found that that isn't the input, and `show` never saves.
@@ -66,6 +68,10 @@ claim before simplify_file(path, chosen) {
       and identical(path, file.path())
       and identical(chosen, given)
   }
+}
+
+claim before save_sample(_) {
+  any cli.read<Options>(_, _, _, _, _) returned options { options.command is :sample(_) }
 }
 
 fn load(path: Path) -> Figure {
@@ -154,11 +160,13 @@ fn simplify_file(path: Path, options: Simplify) {
   print(summary)
 }
 
+fn save_sample(options: Sample) { save(options.out.path(), sample.kasparek()) }
+
 fn run(command: Command) {
   match command {
     :simplify(file, options) => simplify_file(file.path(), options)
     :show(file) => print(report.overview(load(file.path())))
-    :sample(options) => save(options.out.path(), sample.kasparek())
+    :sample(options) => save_sample(options)
   }
 }
 
