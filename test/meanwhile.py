@@ -1,0 +1,59 @@
+#!/usr/bin/env python3
+"""Makes --out lead to the original while the built program is simplifying, in each of several ways.
+
+A simulated machine can't show this, since computing takes no time there."""
+import os
+import signal
+import subprocess
+import sys
+import tempfile
+import time
+from pathlib import Path
+
+sys.dont_write_bytecode = True
+import player
+
+program = os.environ["PROGRAM"]
+
+# It's read in a moment, but takes about a second to simplify. With one pose, more cores don't help.
+still = [0, 0, 0, 1, 0, 0, 0]
+joints = [("", at - 1 if at else player.NO_PARENT, False, [0, 0, 0]) for at in range(500)]
+points = [([0, 0, 0], [(at % 500, 10_000)]) for at in range(10_000)]
+player.write("slow.fig", joints, [("", [still] * 500)], points)
+original = Path("slow.fig").read_bytes()
+
+
+def cpu_seconds(process):
+    fields = Path(f"/proc/{process.pid}/stat").read_text().rpartition(")")[2].split()
+    return int(fields[11]) / os.sysconf("SC_CLK_TCK")
+
+
+def check(change, kept_as="in.fig"):
+    os.chdir(tempfile.mkdtemp(dir=top))
+    Path("in.fig").write_bytes(original)
+    os.mkdir("tour")
+    command = [program, "simplify", "in.fig", "-o", "tour/in.fig", "-t", "0"]
+    run = subprocess.Popen(command, stdout=subprocess.PIPE, stderr=subprocess.PIPE, text=True)
+    while cpu_seconds(run) < 0.1:
+        assert run.poll() is None, "the run is too quick for this test"
+        time.sleep(0.005)
+
+    run.send_signal(signal.SIGSTOP)
+    try:
+        subprocess.run(change, shell=True, check=True)
+    finally:
+        run.send_signal(signal.SIGCONT)
+    printed = run.communicate()
+
+    assert Path(kept_as).read_bytes() == original, f"{change}: the original was overwritten"
+    assert run.returncode == 2, change
+    assert printed == ("", "marionette: --out would overwrite the original\n"), (change, printed)
+
+
+top = os.getcwd()
+if os.path.exists("/proc/self/stat"):
+    check("ln -s ../in.fig tour/in.fig")
+    check("ln in.fig tour/in.fig")
+    check("rmdir tour && ln -s . tour")
+    check("mv in.fig tour/in.fig", kept_as="tour/in.fig")
+    check("cp in.fig new.fig && mv new.fig in.fig && ln -s ../in.fig tour/in.fig")
