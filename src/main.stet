@@ -118,6 +118,11 @@ fn simplify_file(path: Path, options: Simplify) {
 
   claim before save(out, _) { io.is_same_file(path, out) returned false }
 
+  // Simplifying can take minutes, so what was found out about --out before that doesn't count.
+  claim before save(out, _) {
+    after simplifier.simplify returned _ { last io.is_same_file(path, out) returned false }
+  }
+
   // What's saved is the outcome for the input and these options, so simplify's claims hold of it.
   claim before load(input) { identical(input, path) }
   claim before save(out, saved) {
