@@ -78,8 +78,8 @@ averaging a point's places, and working out a removal's cost. They don't say tha
 **Files**
 - A run changes at most one file, the one that `--out` names, by one all-or-nothing save. `show`
   changes none.
-- `simplify` only saves after finding that the output isn't the input's file. It looks once, before
-  it simplifies, so that doesn't cover a link that another program makes meanwhile.
+- `simplify` only saves after finding that the output isn't the input's file, and it looks again
+  once it has simplified. That doesn't cover a link that's made during the save itself.
 
 ## What's checked on every run
 - Each removal is within the tolerance, by replaying every pose.
@@ -94,5 +94,6 @@ averaging a point's places, and working out a removal's cost. They don't say tha
 - Which rows the `rejected` table has, and how the rest of the report is worded and laid out.
 - That a good command is accepted, and the exit codes.
 - The file's layout and limits, and refusing damaged files.
-- That a symbolic or hard link to the input is recognized as the input.
+- That a symbolic or hard link to the input is recognized as the input, and so is the input itself
+  if it's moved to `--out` during the run.
 - That a kill, a power loss or a second run leaves the old output or the new one, and never a part.

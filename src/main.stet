@@ -97,6 +97,20 @@ fn save(path: Path, figure: Figure) {
   io.save(path, file) catch e { fail Failure { trouble: :lost_output, message: "{e}" } }
 }
 
+// Fails if `out` leads to the input, or to the file that was read, which may have been moved since.
+fn check_output(out: Path, input: Path, as_read: io.Stat?) {
+  claim if succeeds { last io.is_same_file(input, out) returned false }
+
+  {
+    is_moved_here = as_read is not none and io.stat(out) == as_read
+    if is_moved_here or io.is_same_file(input, out) {
+      fail Failure { trouble: :bad_input, message: "--out would overwrite the original" }
+    }
+  } catch io.Error(e) {
+    fail Failure { trouble: :lost_output, message: "{e}" }
+  }
+}
+
 fn print(text: Str) {
   claim if succeeds { io.printed() == text.bytes }
 
@@ -144,15 +158,10 @@ fn simplify_file(path: Path, options: Simplify) {
       and io.printed() == report.simplification(original, outcome).bytes
   }
 
+  as_read = io.stat(path) catch e { fail Failure { trouble: :bad_input, message: "{e}" } }
   original = load(path)
   out = options.out.path()
-  is_original = io.is_same_file(path, out) catch e {
-    fail Failure { trouble: :lost_output, message: "{e}" }
-  }
-
-  if is_original {
-    fail Failure { trouble: :bad_input, message: "--out would overwrite the original" }
-  }
+  check_output(out, path, as_read)  // So that a mistake doesn't cost a whole run.
 
   outcome = simplifier.simplify(original, options.tolerance, options.joints else 1)
   summary = report.simplification(original, outcome)
@@ -161,6 +170,7 @@ fn simplify_file(path: Path, options: Simplify) {
     fail Failure { trouble: :too_many_joints, message: report.shortfall(outcome, limit) }
   }
 
+  check_output(out, path, as_read)
   save(out, outcome.figure)
   print(summary)
 }
