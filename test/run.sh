@@ -47,5 +47,30 @@ if [ -w /dev/full ]; then
   cmp reported.fig unreported.fig
 fi
 
+# Runs a command whose output goes to a pipe that nobody reads any more, as after `| head`.
+unread() {
+  python3 -c '
+import os, subprocess, sys
+reader, writer = os.pipe()
+os.close(reader)
+sys.exit(subprocess.call(sys.argv[1:], stdout=writer))' "$@"
+}
+
+closed() { "$@" >&-; }
+full() { "$@" > /dev/full; }
+
+# However the report is lost, the exit code and the message say whether the figure was written.
+for lose in unread closed full; do
+  if [ $lose = full ] && [ ! -w /dev/full ]; then continue; fi
+  expect_exit 1 $lose "$PROGRAM" simplify original.fig -t 5 -j 6 -o $lose.fig
+  expect_text err 'nothing was written: 16 joints remain'
+  expect_text err 'the report is incomplete'
+  [ ! -e $lose.fig ]
+
+  expect_exit 3 $lose "$PROGRAM" simplify original.fig -t 5 -j 16 -o $lose.fig
+  expect_text err 'the report is incomplete'
+  expect_exit 0 "$PROGRAM" show $lose.fig
+done
+
 expect_exit 0 "$PROGRAM" --help
 expect_text out usage
