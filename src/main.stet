@@ -74,6 +74,9 @@ claim before save_sample(_) {
   any cli.read<Options>(_, _, _, _, _) returned options { options.command is :sample(_) }
 }
 
+// Any other way of printing ends the program at a closed pipe, before it can say how the run went.
+claim never uses Stdout except [io.write_stdout, cli.read, cli.report]
+
 fn load(path: Path) -> Figure {
   claim if succeeds {
     last io.read(path, _) returned file and identical(result, figure_file.decode(file))
@@ -156,6 +159,13 @@ fn simplify_file(path: Path, options: Simplify) {
       and last save(_, saved) returned _
       and identical(saved, outcome.figure)
       and io.printed() == report.simplification(original, outcome).bytes
+  }
+
+  // A figure that's over the limit is always reported as that, whatever else goes wrong.
+  claim every simplifier.simplify returned outcome {
+    if options.joints is some(limit) and outcome.figure.joints.size > limit {
+      fails Failure { trouble: :too_many_joints, .. }
+    }
   }
 
   as_read = io.stat(path) catch e { fail Failure { trouble: :bad_input, message: "{e}" } }
