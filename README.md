@@ -33,7 +33,8 @@ Build it with `stet build -o marionette`, and try it on the sample:
 - The cost of a removal is how far the removed joint's points end up from the original, at worst.
   Each step takes the cheapest. That's a greedy search, so a smaller figure may exist.
 - The exit code is 1 if the limit wasn't met and so nothing was written, 2 for a bad option or
-  input, and 3 if the figure or the report couldn't be written.
+  input, and 3 if the figure or the report couldn't be written. A missed limit is 1 even if its
+  report is lost too.
 
 Time grows with joints removed × poses × points. On four cores, taking 50 joints from a figure with
 200 poses and 10,000 points takes 2 s, and taking 160 from one with 500 and 50,000 takes 95 s.
@@ -70,6 +71,8 @@ averaging a point's places, and working out a removal's cost. They don't say tha
 **The report**
 - When `simplify` succeeds, all that it has printed is the report on the figure that it saved, and
   that ends with the table of differences.
+- If more joints remain than `--joints` allows, `simplify` fails for that reason, even if it can't
+  print the report.
 - Each row of that table gives a point, a pose, and the distance that's measured there. No point
   in any pose differs by more than the first row says, or at all if there are no rows.
 - The rows are worst first, and each is another part of the body. A point that differs is only left

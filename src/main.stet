@@ -117,7 +117,7 @@ fn check_output(out: Path, input: Path, as_read: io.Stat?) {
 fn print(text: Str) {
   claim if succeeds { io.printed() == text.bytes }
 
-  io.with_stdout(add => add(text)) catch e {
+  io.write_stdout(text) catch e {
     fail Failure { trouble: :lost_output, message: "the report is incomplete: {e}" }
   }
 }
@@ -176,8 +176,9 @@ fn simplify_file(path: Path, options: Simplify) {
   outcome = simplifier.simplify(original, options.tolerance, options.joints else 1)
   summary = report.simplification(original, outcome)
   if options.joints is some(limit) and outcome.figure.joints.size > limit {
-    print(summary)
-    fail Failure { trouble: :too_many_joints, message: report.shortfall(outcome, limit) }
+    var message = report.shortfall(outcome, limit)
+    print(summary) catch e { message.add("; {e.message}") }
+    fail Failure { trouble: :too_many_joints, message }
   }
 
   check_output(out, path, as_read)
