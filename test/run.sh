@@ -72,5 +72,20 @@ for lose in unread closed full; do
   expect_exit 0 "$PROGRAM" show $lose.fig
 done
 
+# The figure and the report can't share a file or a pipe, where one would spoil the other.
+for name in /dev/stdout /dev/fd/1 out; do
+  expect_exit 2 "$PROGRAM" simplify original.fig -t 5 -o $name
+  expect_text err '--out is where the report is printed'
+  [ ! -s out ]
+done
+
+"$PROGRAM" simplify original.fig -t 5 -o /dev/stdout 2> err | cat > out
+expect_text err '--out is where the report is printed'
+[ ! -s out ]
+
+# But both may be thrown away, and the sample has no report.
+expect_exit 0 sh -c '"$PROGRAM" simplify original.fig -t 5 -o /dev/null > /dev/null'
+"$PROGRAM" sample -o /dev/stdout | cmp - original.fig
+
 expect_exit 0 "$PROGRAM" --help
 expect_text out usage
