@@ -41,6 +41,8 @@ table Trouble     | exit_code: u8 {
   lost_output     | 3
 }
 
+const standard_output: Path = "/dev/stdout"
+
 data Failure { trouble: Trouble, message: Text }
 
 // The only change that the program makes to any file is one io.save, which is all or nothing.
@@ -134,6 +136,12 @@ fn simplify_file(path: Path, options: Simplify) {
   }
 
   claim before save(out, _) { io.is_same_file(path, out) returned false }
+
+  // The report can't land in the figure, unless that goes to a terminal or to /dev/null.
+  claim before save(out, _) {
+    io.is_same_file(standard_output, out) returned false
+      or any io.stat(asked) returned some(found) { asked == out and found.kind == :char_device }
+  }
 
   // Simplifying can take minutes, so what was found out about --out before that doesn't count.
   claim before save(out, _) {
