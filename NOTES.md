@@ -34,3 +34,5 @@
   original joint that has most of its weight. Differences of 0 are left out.
 - An existing output file is replaced, unless it's the input or a link to it. The figure is saved
   before the report is printed.
+- `simplify` refuses an `--out` that's the file or pipe that its report goes to, as `/dev/stdout` is.
+  A terminal or `/dev/null` may take both.

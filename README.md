@@ -83,6 +83,7 @@ averaging a point's places, and working out a removal's cost. They don't say tha
   changes none.
 - `simplify` only saves after finding that the output isn't the input's file, and it looks again
   once it has simplified. That doesn't cover a link that's made during the save itself.
+- It also finds that the output isn't where the report is printed, or else is a device.
 
 ## What's checked on every run
 - Each removal is within the tolerance, by replaying every pose.

@@ -102,13 +102,18 @@ fn save(path: Path, figure: Figure) {
   io.save(path, file) catch e { fail Failure { trouble: :lost_output, message: "{e}" } }
 }
 
-// Fails if `out` leads to the input, or to the file that was read, which may have been moved since.
+// The figure can't go to the input, to the file that was read, which may have been moved since, or
+// to where the report goes.
 fn check_output(out: Path, input: Path, as_read: io.Stat?) {
   claim if succeeds { last io.is_same_file(input, out) returned false }
 
   {
-    is_moved_here = as_read is not none and io.stat(out) == as_read
-    if is_moved_here or io.is_same_file(input, out) {
+    found = io.stat(out)
+    if found?.kind != :char_device and io.is_same_file(standard_output, out) {
+      fail Failure { trouble: :bad_input, message: "--out is where the report is printed" }
+    }
+
+    if (found is not none and found == as_read) or io.is_same_file(input, out) {
       fail Failure { trouble: :bad_input, message: "--out would overwrite the original" }
     }
   } catch io.Error(e) {
