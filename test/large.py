@@ -38,7 +38,7 @@ def make(joint_count, pose_count, point_count):
     return joints, poses, points
 
 
-def check(size, tolerance, limit):
+def check(size, tolerance, limit, seconds=None):
     original = make(*size)
     player.write("in.fig", *original)
     shown = subprocess.check_output([program, "show", "in.fig"], text=True)
@@ -46,7 +46,8 @@ def check(size, tolerance, limit):
 
     start = time.time()
     options = ["-o", "out.fig", "-t", str(tolerance), "-j", str(limit)]
-    report = subprocess.check_output([program, "simplify", "in.fig", *options], text=True)
+    command = [program, "simplify", "in.fig", *options]
+    report = subprocess.check_output(command, text=True, timeout=seconds)
     print(size, report.splitlines()[0], f"{time.time() - start:.1f} s")
 
     smaller = player.read("out.fig")
@@ -61,4 +62,5 @@ if len(sys.argv) == 4:
     check(size, 1000, size[0] // 5)
 else:
     check((80, 200, 10_000), 100, 30)
-    check((65_535, 2, 3), 0, 65_533)
+    # This takes a few seconds, but many minutes if each removal compares every pair of joints.
+    check((65_535, 2, 3), 0, 65_435, seconds=60)
