@@ -1,6 +1,7 @@
 // An animated figure. Only this module can make or change one, so every figure keeps these rules.
 part proofs/figure
 
+import cost
 import ./motion { Motion, Vector }
 
 pub const total_weight = 10_000
@@ -115,6 +116,13 @@ pub fn Figure.heirs(self, joint: Size) -> List<Size> {
   }
 
   heirs
+}
+
+pub fn Figure.all_heirs(self) -> List<List<Size>> {
+  // This runs before every removal, so it can't afford a search for each joint.
+  claim cost.steps() <= 100 * @joints.size
+
+  List.filled_by(@joints.size, joint => @heirs(joint))
 }
 
 pub spec fn is_rising(joints: [Size]) -> Bool {

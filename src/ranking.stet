@@ -41,7 +41,7 @@ pub fn rank(original: Figure, current: Figure) -> List<Candidate> {
 
   claim is_ranked(result)
 
-  heirs = List.filled_by(current.joints.size, joint => current.heirs(joint))
+  heirs = current.all_heirs()
   worst = parallel.fold(
     current.poses.size,
     part_count,
