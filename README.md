@@ -36,8 +36,10 @@ Build it with `stet build -o marionette`, and try it on the sample:
   input, and 3 if the figure or the report couldn't be written. A missed limit is 1 even if its
   report is lost too.
 
-Time grows with joints removed × poses × points. On four cores, taking 50 joints from a figure with
-200 poses and 10,000 points takes 2 s, and taking 160 from one with 500 and 50,000 takes 95 s.
+Time grows with joints removed × poses × (points + joints), where a point counts once for each heir
+of each joint that it follows. On four cores, taking 50 joints from a figure with 200 poses and
+10,000 points takes 2 to 3 s, and taking 160 from one with 500 and 50,000 takes 95 s. Taking nearly
+all of 8,000 joints takes 19 s, even with one pose and one point.
 
 ## What's proved
 The proofs cover which joints, poses and points are used, and what's done with the measurements.

@@ -94,35 +94,49 @@ pub fn Figure.new(
   Figure { joints, poses, points }
 }
 
-// Returns the joints that could inherit this one's weights: its parent first, and then its
+// Returns, for each joint, those that could inherit its weights: its parent first, and then its
 // children. There are none if it has a string, or if it's the root and removing it would split the
 // tree.
-pub fn Figure.heirs(self, joint: Size) -> List<Size> {
-  require joint < @joints.size
-
-  claim is_rising(result)
-  claim every heir in result { @allows(joint, heir) }
-  claim every heir in 0..@joints.size {
-    if @allows(joint, heir) { result.has(heir) }
-  }
-
-  prove if @joints.size > 1 { @joints[1].parent == 0 }
-  if not @can_remove(joint) { return [] }
-
-  var heirs = List<Size>()
-  if @joints[joint].parent is some(parent) { heirs.push(parent) }
-  for child in joint + 1..@joints.size {
-    if @joints[child].parent == joint { heirs.push(child) }
-  }
-
-  heirs
-}
-
 pub fn Figure.all_heirs(self) -> List<List<Size>> {
+  claim result.size == @joints.size
+  claim every heirs in result { is_rising(heirs) }
+  claim every joint, heirs in result {
+    every heir in heirs { @allows(joint, heir) }
+  }
+
+  claim every joint, heirs in result {
+    every heir in 0..@joints.size {
+      if @allows(joint, heir) { heirs.has(heir) }
+    }
+  }
+
   // This runs before every removal, so it can't afford a search for each joint.
   claim cost.steps() <= 100 * @joints.size
 
-  List.filled_by(@joints.size, joint => @heirs(joint))
+  prove if @joints.size > 1 { @joints[1].parent == 0 }
+  can_remove_root = @can_remove(0)
+  var all = List.filled_by(@joints.size, _ => List<Size>())
+  for child, joint in @joints {
+    invariant all.size == @joints.size
+    invariant every heirs in all { is_rising(heirs) }
+    invariant every at, heirs in all {
+      every heir in heirs { at < child and heir < child and @allows(at, heir) }
+    }
+
+    invariant every at in 0..child {
+      every heir in 0..child {
+        if @allows(at, heir) { all[at].has(heir) }
+      }
+    }
+
+    parent = joint.parent else continue
+    if not joint.has_string { all[child].push(parent) }
+    if not @joints[parent].has_string and (parent > 0 or can_remove_root) {
+      all[parent].push(child)
+    }
+  }
+
+  all
 }
 
 pub spec fn is_rising(joints: [Size]) -> Bool {

@@ -56,14 +56,14 @@ test "a figure has no more joints than the format can number" {
 }
 
 test "a joint's heirs are its parent and children, unless it has a string or holds the tree together" {
-  expect arm().heirs(0) == [1] and arm().heirs(1) == [0, 2] and arm().heirs(2) == []
+  expect arm().all_heirs() == [[1], [0, 2], []]
 
   forked = Figure.new(
     [joint("hips", none), joint("left", 0), joint("right", 0)],
     [pose("", [motion.still, motion.still, motion.still])],
     [point(0.0, [(0, 10_000)])],
   )
-  expect forked.heirs(0) == [] and forked.heirs(2) == [0]
+  expect forked.all_heirs() == [[], [0], [0]]
 }
 
 test "the wrist takes over the elbow's parent and weights" {
@@ -80,8 +80,8 @@ test "the wrist takes over the elbow's parent and weights" {
 test "a removal moves no other joint, and only changes the heir's weights" (recipe: Recipe) {
   before = recipe.figure()
   probe = vec3(3.0, -40.0, 500.0)
-  for removed in 0..before.joints.size {
-    for heir in before.heirs(removed) {
+  for removed, heirs in before.all_heirs() {
+    for heir in heirs {
       after = before.without(removed, heir) else panic("these figures are small")
       expect after.poses.map(each_pose => each_pose.name)
         == before.poses.map(each_pose => each_pose.name)

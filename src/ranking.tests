@@ -63,8 +63,7 @@ test "each cost is what the removal really does, after earlier removals too" (re
         )
       )
       .is_sorted()
-    expect candidates.size
-      == List.filled_by(current.joints.size, at => current.heirs(at).size).sum()
+    expect candidates.size == current.all_heirs().sum(heirs => heirs.size)
     for candidate in candidates {
       expected = real_cost(original, current, candidate)
       expect (F64(candidate.distance.units) / 1000.0 - expected).abs() <= 0.000501

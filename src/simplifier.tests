@@ -94,8 +94,8 @@ test "by the plain player, the result is within the tolerance, and no further re
     }
   }
 
-  for at in 0..smaller.joints.size {
-    for heir in smaller.heirs(at) {
+  for at, heirs in smaller.all_heirs() {
+    for heir in heirs {
       further = smaller.without(at, heir) else panic("these figures are small")
       expect model.largest_gap(original, further) > F64(millimeters)
     }
