@@ -73,8 +73,6 @@ averaging a point's places, and working out a removal's cost. They don't say tha
 **The report**
 - When `simplify` succeeds, all that it has printed is the report on the figure that it saved, and
   that ends with the table of differences.
-- If more joints remain than `--joints` allows, `simplify` fails for that reason, even if it can't
-  print the report.
 - Each row of that table gives a point, a pose, and the distance that's measured there. No point
   in any pose differs by more than the first row says, or at all if there are no rows.
 - The rows are worst first, and each is another part of the body. A point that differs is only left
@@ -87,6 +85,11 @@ averaging a point's places, and working out a removal's cost. They don't say tha
   once it has simplified. That doesn't cover a link that's made during the save itself.
 - It also finds that the output isn't where the report is printed, or else is a device.
 
+**Exit codes**
+- If `simplify` or `sample` is run and exits with 0, its save succeeded. Exit code 1 means that no
+  save was tried.
+- If more joints remain than `--joints` allows, the code is 1, even if the report can't be printed.
+
 ## What's checked on every run
 - Each removal is within the tolerance, by replaying every pose.
 - The bytes that are saved read back as the figure that was measured. It's proved that no save
@@ -98,7 +101,7 @@ averaging a point's places, and working out a removal's cost. They don't say tha
   out of range.
 - That each removal's cost is what it really does to the joint's points, in the worst pose.
 - Which rows the `rejected` table has, and how the rest of the report is worded and laid out.
-- That a good command is accepted, and the exit codes.
+- That a good command is accepted, and which failures exit with 2 and which with 3.
 - The file's layout and limits, and refusing damaged files.
 - That a symbolic or hard link to the input is recognized as the input, and so is the input itself
   if it's moved to `--out` during the run.

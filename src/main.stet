@@ -79,6 +79,9 @@ claim before save_sample(_) {
 // Any other way of printing ends the program at a closed pipe, before it can say how the run went.
 claim never uses Stdout except [io.write_stdout, cli.read, cli.report]
 
+// A run prints once at most, so nothing can be added to the report.
+claim before io.write_stdout(_) { io.write_stdout never called }
+
 fn load(path: Path) -> Figure {
   claim if succeeds {
     last io.read(path, _) returned file and identical(result, figure_file.decode(file))
@@ -210,6 +213,17 @@ fn run(command: Command) {
 }
 
 fn main() -> u8 {
+  // A script that sees 0 can rely on the output being the new figure, and one that sees 1 on its
+  // being untouched.
+  claim after cli.read<Options>(_, _, _, _, _) returned options {
+    if result == 0 and options.command is not :show(_) { io.save returned _ }
+  }
+
+  claim if result == 1 { io.save never called }
+  claim every simplify_file failed failure {
+    result != 0 and (result == 1) == (failure.trouble == :too_many_joints)
+  }
+
   options = cli.read<Options>("marionette") catch e { return cli.report(e) }
   run(options.command) catch e {
     return io.report(e.trouble.exit_code, "marionette: {system.unquoted_line(e.message)}")
