@@ -67,8 +67,8 @@ averaging a point's places, and working out a removal's cost. They don't say tha
   from its nearest remaining ancestor. That holds even if names are repeated.
 - It has every pose and every point, in their order.
 - It's either the original, or each of its points was measured against the same point of the
-  original, in every pose, and is within the tolerance. This holds because each removal is checked
-  as the program runs.
+  original, in every pose, and is within the tolerance, to the nearest 0.001 mm. This holds because
+  each removal is checked as the program runs.
 
 **The report**
 - When `simplify` succeeds, all that it has printed is the report on the figure that it saved, and
@@ -80,7 +80,7 @@ averaging a point's places, and working out a removal's cost. They don't say tha
 
 **Files**
 - A run changes at most one file, the one that `--out` names, by one all-or-nothing save. `show`
-  changes none.
+  changes none. A device, such as `/dev/stdout`, is written directly, so it may get only a part.
 - `simplify` only saves after finding that the output isn't the input's file, and it looks again
   once it has simplified. That doesn't cover a link that's made during the save itself.
 - It also finds that the output isn't where the report is printed, or else is a device.
