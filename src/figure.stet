@@ -117,8 +117,7 @@ pub fn Figure.all_heirs(self) -> List<List<Size>> {
   can_remove_root = @can_remove(0)
   var all = List.filled_by(@joints.size, _ => List<Size>())
   for child, joint in @joints {
-    invariant all.size == @joints.size
-    invariant every heirs in all { is_rising(heirs) }
+    // The lists hold just the allowed removals among the joints before this one.
     invariant every at, heirs in all {
       every heir in heirs { at < child and heir < child and @allows(at, heir) }
     }

@@ -74,6 +74,7 @@ fn in_file_order(heirs: [List<Size>], squares: [List<F64>]) -> List<Candidate> {
   var candidates = List<Candidate>()
   for joint, choices in heirs {
     for at, heir in choices {
+      // The list holds just the pairs that come before this one, in order.
       invariant every candidate in candidates {
         candidate.joint <= joint and heirs[candidate.joint].has(candidate.heir)
       }
