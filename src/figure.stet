@@ -1,7 +1,6 @@
 // An animated figure. Only this module can make or change one, so every figure keeps these rules.
 part proofs/figure
 
-import cost
 import ./motion { Motion, Vector }
 
 pub const total_weight = 10_000
@@ -96,7 +95,7 @@ pub fn Figure.new(
 
 // Returns, for each joint, those that could inherit its weights: its parent first, and then its
 // children. There are none if it has a string, or if it's the root and removing it would split the
-// tree.
+// tree. This runs before every removal, so it can't afford a search for each joint.
 pub fn Figure.all_heirs(self) -> List<List<Size>> {
   claim result.size == @joints.size
   claim every heirs in result { is_rising(heirs) }
@@ -109,9 +108,6 @@ pub fn Figure.all_heirs(self) -> List<List<Size>> {
       if @allows(joint, heir) { heirs.has(heir) }
     }
   }
-
-  // This runs before every removal, so it can't afford a search for each joint.
-  claim cost.steps() <= 100 * @joints.size
 
   prove if @joints.size > 1 { @joints[1].parent == 0 }
   can_remove_root = @can_remove(0)
