@@ -17,9 +17,9 @@ program = os.environ["PROGRAM"]
 
 # It's read in a moment, but takes about a second to simplify. With one pose, more cores don't help.
 still = [0, 0, 0, 1, 0, 0, 0]
-joints = [("", at - 1 if at else player.NO_PARENT, False, [0, 0, 0]) for at in range(500)]
-points = [([0, 0, 0], [(at % 500, 10_000)]) for at in range(10_000)]
-player.write("slow.fig", joints, [("", [still] * 500)], points)
+joints = [("", at - 1 if at else player.NO_PARENT, False, [0, 0, 0]) for at in range(1000)]
+points = [([0, 0, 0], [(at % 1000, 10_000)]) for at in range(10_000)]
+player.write("slow.fig", joints, [("", [still] * 1000)], points)
 original = Path("slow.fig").read_bytes()
 
 
