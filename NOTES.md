@@ -1,50 +1,78 @@
 # Notes
 
 ## Open questions
-- **What does the tolerance measure?** I took it as the furthest that any one point may be from
-  where the *original* figure has it, in any recorded pose. So it covers all removals together, and
-  small errors can't pile up past it.
-- **Which joints may inherit a removed joint's weights?** I give them all to its parent or to one of
-  its children, whichever disturbs the poses least. A distant joint might fit the recorded poses
-  better, but would tie a foot to a hand.
-- **What if the player's joint limit can't be met within the tolerance?** The tolerance wins. Nothing
-  is written, since the player couldn't use it, and the report says what stood in the way.
-- **What about a figure with no poses or no points?** Every removal would look harmless, so such a
-  file is refused.
-- **Should it search harder before it says that the limit can't be met?** It never takes a removal
-  back, so it can miss a figure that fits. Take a body with a string, a moving hand that no point
-  follows, and two fingers that never bend. The hand goes first, at no cost, and then neither finger
-  can go, so `-t 0 -j 2` fails. Giving both fingers to the hand would have lost nothing. Looking
-  ahead, or letting a sibling inherit, would find more such figures, but take longer.
-- **Is 0.001 mm fine enough?** Distances are rounded to that before they're compared, so a point may
-  pass the tolerance by up to 0.0005 mm, and `-t 0` isn't strictly lossless. An exact comparison would
-  reject harmless removals for a float's rounding.
-- **Should the report say why a removal was rejected, and give joints' numbers?** It gives names and
-  costs alone. So a removal whose folded shift would pass the format's 1,000 km is listed with a cost
-  that may be under the tolerance, and joints that share a name can't be told apart. Either would
-  add a column.
+None.
 
 ## Rules that must always hold
-1. No point of the smaller figure strays past the tolerance, to the nearest 0.001 mm, in any
+1. No point of the smaller figure strays past its own tolerance, to the nearest 0.001 mm, in any
    recorded pose.
-2. A joint where a string attaches is never removed.
+2. A joint where a string attaches is never removed, and nor is a kept joint.
 3. Each point's whole-number weights always add up to the same total, 10,000.
 4. The joints form one tree, and parents always precede their children.
 5. The joints that remain move just as they did, and no pose or point is lost.
-6. The report says truly where the written figure differs most.
-7. The original is never overwritten, and the output is never left half written.
+6. The report says truly where the written figure differs most, and its table of parts gives that
+   figure's true worst distances.
+7. Neither the original nor the list of parts is ever overwritten, and the output is never left half
+   written.
 
 ## Other rules
+**Tolerances**
+- A tolerance is the furthest that a point may be from where the *original* figure has it. So it
+  covers all removals together, and small errors can't pile up past it. Exactly reaching it is
+  allowed.
+- Distances are rounded to 0.001 mm before they're compared. So a point may pass its tolerance by up
+  to 0.0005 mm, and a tolerance of 0 isn't strictly lossless.
+- A tolerance line covers its joint and all that hangs below it in the original. The nearest one
+  above wins, whether it's tighter or looser, and `--tolerance` covers the rest.
+- A point has the tolerance of its part: the original joint with most of its weight, or the first of
+  those in a tie. That stays so after the joint is removed.
+- If `--joints` can't be met within the tolerances, the tolerances win. Nothing is written, and the
+  report says what stood in the way. If strings and kept joints alone pass it, the message says so.
+
+**Removals**
+- All of a removed joint's weights go to its parent or to one of its children.
 - The root can be removed only if it has exactly one child, which becomes the root.
-- Of removals that cost the same, one that gives its weights to a parent goes first, and then the
-  file's order decides. A removal that costs exactly the tolerance is allowed.
+- Keeping a joint doesn't keep its children, or change any tolerance. It may inherit weights, and
+  gains no string.
+- A joint's points are all those with any weight on it, including weight that it has inherited.
+- A removal's share is the largest, over the removed joint's points, of the point's distance from
+  the original divided by its tolerance. A distance of 0, or having no points, is a share of 0. Any
+  other distance against a tolerance of 0 is above all numbers, and such shares tie.
+- Each step takes the smallest share that isn't rejected, and shares are compared exactly. Ties go to
+  the smaller cost in mm, then to a removal that gives its weights to a parent, and then by the
+  file's order.
+- The search is greedy. It never takes a removal back, so it can miss a figure that fits.
 - A removal is also rejected if a folded shift would be outside the format's range.
-- The `rejected` table lists each joint once, with its cheapest heir.
 - The joints that remain keep their order, names and pivots, and are numbered afresh. Poses and
-  points keep their numbers. Names are only labels, and needn't be unique.
-- The report lists at most five differences, one for each part of the body. A point's part is the
-  original joint that has most of its weight. Differences of 0 are left out.
-- An existing output file is replaced, unless it's the input or a link to it. The figure is saved
-  before the report is printed.
+  points keep their numbers. Names needn't be unique.
+
+**The list of parts**
+- It's UTF-8 text, with lines of `NAME: MM` or `NAME: keep`, in any order. Windows line ends and a
+  byte-order mark are fine. MM is written as for `--tolerance`.
+- A line splits at its last colon, and spaces and tabs around either half are ignored.
+- A line is skipped if it has only spaces and tabs, or if its very first character is `#`. So a name
+  that begins with `#` is written with a space before it.
+- NAME matches exactly, and means every joint of the original with that name, even an empty one. One
+  name may have a line of each kind.
+- A list that's unreadable or isn't UTF-8, a malformed line, an unknown name, or a name's second
+  line of the same kind exits with 2 before any simplifying, with no report. For the last three, the
+  message gives the first bad line's text and number, counting every line from 1.
+
+**The report**
+- It gives neither joints' numbers nor the reason for a rejection. So a removal whose folded shift
+  is out of range may be listed as rejected with a cost that's under the tolerance.
+- The `rejected` table lists each joint once, with its best heir, in the order that removals are
+  tried. It never lists a kept joint.
+- With `--parts`, even an empty list, `removed` and `rejected` end with `used`: the share as a whole
+  percentage, rounded up and without commas, or `over` for the share above all numbers.
+- The table of parts then comes just before the differences. It has a row for each tolerance line,
+  in the list's order, and then `(the rest)`. Each gives the tolerance, and the worst distance among
+  the points that take their tolerance from it, or 0.000 if there are none.
+- It lists at most five differences, one for each part of the body. Differences of 0 are left out.
+
+**Files**
+- A figure with no poses or no points is refused, since every removal would look harmless.
+- An existing output file is replaced, unless it's the input, the list of parts or a link to either,
+  which exits with 2. The figure is saved before the report is printed.
 - `simplify` refuses an `--out` that's the file or pipe that its report goes to, as `/dev/stdout` is.
   A terminal or `/dev/null` may take both.
