@@ -3,6 +3,7 @@ import random
 import vectors { vec3 }
 import ./figure { Figure, Influence, Joint, Point, Pose }
 import ./motion { Motion }
+import ./parts { Line, Parts, Tolerance }
 
 // These joints and points all lie on the x axis.
 pub fn joint(name: Str, parent: Size?, x: F64 = 0.0, has_string: Bool = false) -> Joint {
@@ -109,4 +110,23 @@ pub fn Recipe.figure(self) -> Figure {
   })
 
   Figure.new(joints, poses, List.filled_by(@point_count, _ => any_point(edit rng, @joint_count)))
+}
+
+// The tolerances suit the joints' liveliness, and are few, so that some are equal.
+fn any_tolerance(edit rng: random.Rng) -> Tolerance {
+  choices: [Tolerance; 7] = [0, 0.001, 1, 3, 10, 100, 1_000]
+  choices[rng.below(7)]
+}
+
+// Gives some of the figure's joints their own tolerances.
+pub fn Recipe.parts(self, seed: u32) -> Parts {
+  var rng = random.new(u64(seed)), lines = List<Line>()
+  for at in 0..@joint_count {
+    if rng.below(2) == 0 {
+      lines.push(Line { name: "joint {at}", tolerance: any_tolerance(edit rng) })
+    }
+  }
+
+  rng.shuffle(edit lines)
+  Parts { lines, rest: any_tolerance(edit rng) }
 }

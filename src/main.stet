@@ -2,9 +2,10 @@
 import cli
 import io
 import system
-import ./compare { Distance }
+import ./compare
 import ./figure { Figure, Invalid }
 import ./figure_file
+import ./parts { Tolerance }
 import ./report
 import ./sample
 import ./simplifier { JointLimit }
@@ -24,8 +25,6 @@ data Simplify {
 }
 
 data Sample { out: cli.File }
-
-type Tolerance = Distance where it >= 0, "can't be negative"
 
 Options is cli.Cli { command as "COMMAND" }
 

@@ -2,6 +2,7 @@
 import vectors { vec3 }
 import ./figure { Figure }
 import ./motion { Rotation, Vector }
+import ./parts { Parts, Tolerance }
 
 // Rodrigues' formula, from the quaternion's axis and angle.
 fn rotated(p: Vector, turn: Rotation) -> Vector {
@@ -46,4 +47,26 @@ pub fn largest_gap(original: Figure, simplified: Figure) -> F64 {
   }
 
   largest
+}
+
+// Returns the line that a point takes its tolerance from, or none if it's one of the rest.
+pub fn source(original: Figure, wanted: Parts, point: Int) -> Size? {
+  var joint = 0
+  for other in 0..original.joints.size {
+    if original.points[point].weight_on(other) > original.points[point].weight_on(joint) {
+      joint = other
+    }
+  }
+
+  loop {
+    for at, line in wanted.lines {
+      if line.name == original.joints[joint].name { return at }
+    }
+
+    joint = try original.joints[joint].parent
+  }
+}
+
+pub fn tolerance(original: Figure, wanted: Parts, point: Int) -> Tolerance {
+  if source(original, wanted, point) is some(at) { wanted.lines[at].tolerance } else { wanted.rest }
 }

@@ -2,7 +2,8 @@
 // replace any control characters.
 import unicode
 import ./compare { Difference }
-import ./figure { Figure, Point }
+import ./figure { Figure }
+import ./parts { part_of }
 import ./simplifier { Outcome, Removal }
 
 const max_differences = 5
@@ -68,17 +69,6 @@ fn removal_table(heading: Str, removals: [Removal]) -> Text {
   }
 
   unicode.format_table(rows, [:left, :left, :right])
-}
-
-// Returns the joint that a point follows most, which names the part of the body that it's in.
-fn part_of(point: Point) -> Size {
-  claim any heaviest in point.influences {
-    heaviest.joint == result and every other in point.influences { other.weight <= heaviest.weight }
-  }
-
-  heaviest = point.influences.max_by(influence => influence.weight)
-    else panic("weights that add up to the total can't be empty")
-  heaviest.joint
 }
 
 // Returns the largest differences, worst first. Each is in another part of the body, since the

@@ -1,4 +1,5 @@
 import ./builders { Recipe, arm, joint, point, pose }
+import ./figure { Point }
 import ./model
 import ./motion
 
