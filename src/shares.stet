@@ -1,0 +1,37 @@
+// How much of a tolerance a distance uses.
+import ./compare { Distance }
+import ./parts { Tolerance }
+
+// The fraction distance / tolerance. A distance of 0 is a share of 0, and any other against a
+// tolerance of 0 is above all numbers. Unequal values can be the same share, so use `is_below`.
+pub data Share { distance: Distance, tolerance: Tolerance } where distance >= 0
+
+Share is Shown {
+  // A whole percentage, rounded up, so that only a share within its tolerance shows 100% or less.
+  fn text(self) -> Text {
+    if @percent() is some(percent) { "{percent}%" } else { "over" }
+  }
+}
+
+// Compares exactly. The products can be too large for an Int.
+pub fn Share.is_below(self, other: Share) -> Bool {
+  if @distance == 0 { return other.distance > 0 }
+  i128(@distance.units) * other.tolerance.units < i128(other.distance.units) * @tolerance.units
+}
+
+pub fn Share.is_too_much(self) -> Bool { @distance > @tolerance }
+
+// Returns none for the share above all numbers.
+fn Share.percent(self) -> i128? {
+  claim (result is none) == (@distance > 0 and @tolerance == 0)
+  claim if @distance == 0 { result == 0 }
+  claim if result is some(percent) and @tolerance > 0 {
+    (percent - 1) * @tolerance.units < 100 * @distance.units <= percent * @tolerance.units
+  }
+
+  claim (result is some(percent) and percent <= 100) == not @is_too_much()
+
+  if @distance == 0 { return 0 }
+  if @tolerance == 0 { return none }
+  (i128(@distance.units) * 100 - 1) / @tolerance.units + 1
+}
