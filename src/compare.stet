@@ -66,13 +66,27 @@ pub spec fn stays_within(original: Figure, simplified: Figure, tolerance: Distan
   }
 }
 
-pub fn is_within(original: Figure, simplified: Figure, tolerance: Distance) -> Bool {
-  require is_comparable(original, simplified)
+// The same, where each point has its own tolerance.
+pub spec fn stays_within_each(
+  original: Figure,
+  simplified: Figure,
+  tolerances: [Distance],
+) -> Bool {
+  is_comparable(original, simplified)
+    and tolerances.size == original.points.size
+    and every pose in 0..original.poses.size {
+      every point, gap in gaps(original, simplified, pose) { gap <= tolerances[point] }
+    }
+}
 
-  claim result == stays_within(original, simplified, tolerance)
+pub fn is_within(original: Figure, simplified: Figure, tolerances: [Distance]) -> Bool {
+  require is_comparable(original, simplified), tolerances.size == original.points.size
+
+  claim result == stays_within_each(original, simplified, tolerances)
 
   verdicts = parallel.filled_by(original.poses.size, pose => {
-    gaps(original, simplified, pose).all(gap => gap <= tolerance)
+    distances = gaps(original, simplified, pose)
+    every point, gap in distances { gap <= tolerances[point] }
   })
 
   verdicts.all(is_close => is_close)

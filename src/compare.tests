@@ -22,8 +22,14 @@ test "finds each point's worst pose, and the first of a tie" {
 test "one pose past the tolerance is too many, but one that's right on it isn't" {
   var heights = [0.0, 0.0, 0.0]
   heights[each(0..3)] = 2.0
-  expect is_within(lifted([0.0, 0.0, 0.0]), lifted(heights), 2)
-  expect not is_within(lifted([0.0, 0.0, 0.0]), lifted(heights), 1.999)
+  expect is_within(lifted([0.0, 0.0, 0.0]), lifted(heights), [2, 2])
+  expect not is_within(lifted([0.0, 0.0, 0.0]), lifted(heights), [1.999, 1.999])
+}
+
+test "each point is held to its own tolerance" {
+  expect is_within(lifted([0.0]), lifted([2.0]), [0.5, 2])
+  expect not is_within(lifted([0.0]), lifted([2.0]), [0.499, 100])
+  expect not is_within(lifted([0.0]), lifted([2.0]), [100, 1.999])
 }
 
 expect to_distance(0.0004) == 0 and to_distance(0.0006) == 0.001

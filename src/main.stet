@@ -162,7 +162,11 @@ fn simplify_file(path: Path, options: Simplify) {
       and last load returned original
       and identical(
         saved,
-        simplifier.simplify(original, options.tolerance, options.joints else 1).figure,
+        simplifier.simplify(
+          original,
+          parts.uniform(options.tolerance),
+          options.joints else 1,
+        ).figure,
       )
   }
 
@@ -188,7 +192,7 @@ fn simplify_file(path: Path, options: Simplify) {
   out = options.out.path()
   check_output(out, path, as_read)  // So that a mistake doesn't cost a whole run.
 
-  outcome = simplifier.simplify(original, options.tolerance, options.joints else 1)
+  outcome = simplifier.simplify(original, parts.uniform(options.tolerance), options.joints else 1)
   summary = report.simplification(original, outcome)
   if options.joints is some(limit) and outcome.figure.joints.size > limit {
     var message = report.shortfall(outcome, limit)

@@ -3,6 +3,7 @@ import vectors { vec3 }
 import ./figure { Figure }
 import ./motion { Rotation, Vector }
 import ./parts { Parts, Tolerance }
+import ./shares { Share }
 
 // Rodrigues' formula, from the quaternion's axis and angle.
 fn rotated(p: Vector, turn: Rotation) -> Vector {
@@ -50,7 +51,7 @@ pub fn largest_gap(original: Figure, simplified: Figure) -> F64 {
 }
 
 // Returns the line that a point takes its tolerance from, or none if it's one of the rest.
-pub fn source(original: Figure, wanted: Parts, point: Int) -> Size? {
+pub fn source(original: Figure, demands: Parts, point: Int) -> Size? {
   var joint = 0
   for other in 0..original.joints.size {
     if original.points[point].weight_on(other) > original.points[point].weight_on(joint) {
@@ -59,7 +60,7 @@ pub fn source(original: Figure, wanted: Parts, point: Int) -> Size? {
   }
 
   loop {
-    for at, line in wanted.lines {
+    for at, line in demands.lines {
       if line.name == original.joints[joint].name { return at }
     }
 
@@ -67,6 +68,37 @@ pub fn source(original: Figure, wanted: Parts, point: Int) -> Size? {
   }
 }
 
-pub fn tolerance(original: Figure, wanted: Parts, point: Int) -> Tolerance {
-  if source(original, wanted, point) is some(at) { wanted.lines[at].tolerance } else { wanted.rest }
+pub fn tolerance(original: Figure, demands: Parts, point: Int) -> Tolerance {
+  if source(original, demands, point) is some(at) {
+    demands.lines[at].tolerance
+  } else {
+    demands.rest
+  }
+}
+
+// Returns the furthest that one point is from its place in the original, in any pose.
+pub fn point_gap(original: Figure, simplified: Figure, point: Int) -> F64 {
+  var largest = 0.0
+  for pose in 0..original.poses.size {
+    gap = position(original, pose, point) - position(simplified, pose, point)
+    largest = max(largest, gap.length())
+  }
+
+  largest
+}
+
+// Returns the furthest that any point gets past its own tolerance, in millimeters.
+pub fn largest_excess(original: Figure, simplified: Figure, demands: Parts) -> F64 {
+  var largest = 0.0
+  for point in 0..original.points.size {
+    allowed = F64(tolerance(original, demands, point))
+    largest = max(largest, point_gap(original, simplified, point) - allowed)
+  }
+
+  largest
+}
+
+// The tests' lengths are small enough for floats to order their shares exactly.
+pub fn fraction(share: Share) -> F64 {
+  if share.distance == 0 { 0.0 } else { F64(share.distance.units) / F64(share.tolerance.units) }
 }

@@ -42,8 +42,8 @@ test "a point's part has most of its weight, and is the first in a tie" {
 
 test "agrees with climbing the tree from each point" (recipe: Recipe, seed: u32) {
   original = recipe.figure()
-  wanted = recipe.parts(seed)
-  for at, tolerance in wanted.tolerances(original) {
-    expect tolerance == model.tolerance(original, wanted, at)
+  demands = recipe.parts(seed)
+  for at, tolerance in demands.tolerances(original) {
+    expect tolerance == model.tolerance(original, demands, at)
   }
 }

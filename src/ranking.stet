@@ -2,17 +2,46 @@
 import parallel
 import ./compare { Distance }
 import ./figure { Figure }
+import ./parts { Tolerance }
 import ./playback
+import ./shares { Share }
 
-// `distance` is how far from the original the removed joint's points would then get, at worst.
-pub data Candidate { joint: Size, heir: Size, distance: Distance }
+// `distance` is how far from the original the removed joint's points would then get, at worst, and
+// `share` is the most that any of them would use of its own tolerance.
+pub data Candidate { joint: Size, heir: Size, distance: Distance, share: Share }
+
+// A point's squared distance from the original in one pose, and its tolerance.
+data Stray { square: F64 = 0.0, tolerance: Tolerance = 0 }
+
+fn Stray.share(self) -> Share {
+  Share { distance: compare.to_distance(@square.sqrt()), tolerance: @tolerance }
+}
+
+// The worst that one removal has done so far: its largest squared distance, and the stray with the
+// largest share. Those may be from different points.
+data Worst { square: F64 = 0.0, strained: Stray = Stray {} }
+
+fn Worst.include(edit self, stray: Stray) {
+  // Most strays are no further and no tighter, and this saves working out their shares.
+  if stray.square <= @strained.square and stray.tolerance >= @strained.tolerance { return }
+
+  if stray.square > @square { @square = stray.square }
+  if not stray.share().is_below(@strained.share()) { @strained = stray }
+}
+
+fn Worst.merge(edit self, other: Worst) {
+  @include(other.strained)
+  @square = max(@square, other.square)
+}
 
 // How many parts the poses are split into, for the cores to share.
 const part_count = 16
 
-// The less disturbing goes first. In a tie, weights go to a parent before a child, which keeps the
-// joint that really bends. Then the file's order decides.
+// The smaller share goes first, and then the smaller distance. In a tie, weights go to a parent
+// before a child, which keeps the joint that really bends. Then the file's order decides.
 pub spec fn goes_before(a: Candidate, b: Candidate) -> Bool {
+  if a.share.is_below(b.share) { return true }
+  if b.share.is_below(a.share) { return false }
   if a.distance != b.distance { return a.distance < b.distance }
   if (a.heir < a.joint) != (b.heir < b.joint) { return a.heir < a.joint }
   a.joint < b.joint or (a.joint == b.joint and a.heir < b.heir)
@@ -29,8 +58,8 @@ pub spec fn lists(candidates: [Candidate], joint: Int, heir: Int) -> Bool {
 }
 
 // Returns every removal that `current` allows, with the best first.
-pub fn rank(original: Figure, current: Figure) -> List<Candidate> {
-  require compare.is_comparable(original, current)
+pub fn rank(original: Figure, current: Figure, tolerances: [Tolerance]) -> List<Candidate> {
+  require compare.is_comparable(original, current), tolerances.size == original.points.size
 
   claim every candidate in result { current.allows(candidate.joint, candidate.heir) }
   claim every joint in 0..current.joints.size {
@@ -45,20 +74,27 @@ pub fn rank(original: Figure, current: Figure) -> List<Candidate> {
   worst = parallel.fold(
     current.poses.size,
     part_count,
-    heirs.map(choices => List.filled(choices.size, 0.0)),
-    (edit squares, pose) => try_pose(original, current, pose, heirs, edit squares),
-    (edit squares, take later) => {
+    heirs.map(choices => List.filled(choices.size, Worst {})),
+    (edit so_far, pose) => try_pose(original, current, tolerances, pose, heirs, edit so_far),
+    (edit so_far, take later) => {
       for joint, row in later {
-        for at, square in row { squares[joint][at] = max(squares[joint][at], square) }
+        for at, other in row { so_far[joint][at].merge(other) }
       }
     },
   )
 
-  candidates = in_file_order(heirs, worst)
-  candidates.sorted_by(candidate => (candidate.distance, candidate.heir > candidate.joint))
+  var candidates = in_file_order(heirs, worst)
+  candidates.sort_with((a, b) => is_better(a, b))
+  candidates
 }
 
-fn in_file_order(heirs: [List<Size>], squares: [List<F64>]) -> List<Candidate> {
+fn is_better(a: Candidate, b: Candidate) -> Bool {
+  a.share.is_below(b.share)
+    or (not b.share.is_below(a.share)
+      and (a.distance, a.heir > a.joint) < (b.distance, b.heir > b.joint))
+}
+
+fn in_file_order(heirs: [List<Size>], worst: [List<Worst>]) -> List<Candidate> {
   proved require every choices in heirs { figure.is_rising(choices) }
 
   claim every candidate in result {
@@ -92,7 +128,8 @@ fn in_file_order(heirs: [List<Size>], squares: [List<F64>]) -> List<Candidate> {
       candidates.push(Candidate {
         joint,
         heir,
-        distance: compare.to_distance(squares[joint][at].sqrt()),
+        distance: compare.to_distance(worst[joint][at].square.sqrt()),
+        share: worst[joint][at].strained.share(),
       })
     }
   }
@@ -109,28 +146,29 @@ spec fn is_in_file_order(candidates: [Candidate]) -> Bool {
   }
 }
 
-// Raises each candidate's worst squared distance to what it would be in this pose. Folding leaves
-// the other joints where they were, so a removal only moves a point by the weight that changes
-// hands.
+// Raises each candidate's worst to what it would be in this pose. Folding leaves the other joints
+// where they were, so a removal only moves a point by the weight that changes hands.
 fn try_pose(
   original: Figure,
   current: Figure,
+  tolerances: [Tolerance],
   pose: Int,
   heirs: [List<Size>],
-  edit squares: [List<F64>],
+  edit worst: [List<Worst>],
 ) {
   wanted = playback.placements(original, pose)
   placed = playback.placements(current, pose)
   for index, point in current.points {
     gap = playback.locate(point, placed) - playback.locate(original.points[index], wanted)
+    tolerance = tolerances[index]
     for influence in point.influences {
       share = playback.share(influence.weight)
       before = placed[influence.joint].transform_point(point.position)
-      edit row = squares[influence.joint]
+      edit row = worst[influence.joint]
       for at, heir in heirs[influence.joint] {
         after = placed[heir].transform_point(point.position)
         square = (gap + (after - before) * share).length_squared()
-        if square > row[at] { row[at] = square }
+        row[at].include(Stray { square, tolerance })
       }
     }
   }

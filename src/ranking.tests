@@ -1,13 +1,16 @@
 import ./builders { Recipe, arm, joint, point, pose }
 import ./model
 import ./motion { shifted, still, turned }
+import ./parts { Parts, uniform }
+
+// Ranks a figure that has one tolerance, and returns each removal's joint, heir and distance.
+fn costs(puppet: Figure) -> List<(Size, Size, Distance)> {
+  rank(puppet, puppet, uniform(5).tolerances(puppet))
+    .map(found => (found.joint, found.heir, found.distance))
+}
 
 test "the elbow's weights are best given to the wrist, which moves with it" {
-  expect rank(arm(), arm()) == [
-    Candidate { joint: 1, heir: 2, distance: 0 },
-    Candidate { joint: 0, heir: 1, distance: 70.711 },
-    Candidate { joint: 1, heir: 0, distance: 76.368 },
-  ]
+  expect costs(arm()) == [(1, 2, 0), (0, 1, 70.711), (1, 0, 76.368)]
 }
 
 test "of two joints that move as one, the one that never bends goes first" {
@@ -16,8 +19,7 @@ test "of two joints that move as one, the one that never bends goes first" {
     [pose("", [still, turned(0.0, 0.0, 30.0), still])],
     [point(15.0, [(1, 10_000)]), point(25.0, [(2, 10_000)])],
   )
-  expect rank(leg, leg)[..2]
-    == [Candidate { joint: 2, heir: 1, distance: 0 }, Candidate { joint: 1, heir: 2, distance: 0 }]
+  expect costs(leg)[..2] == [(2, 1, 0), (1, 2, 0)]
 }
 
 test "the worst pose sets the cost, wherever it falls among the parts" {
@@ -29,8 +31,38 @@ test "the worst pose sets the cost, wherever it falls among the parts" {
     face = Figure.new([joint("head", none, 0.0, true), joint("eyelid", 0)], poses, [
       point(0.0, [(1, 10_000)]),
     ])
-    expect rank(face, face) == [Candidate { joint: 1, heir: 0, distance: 2 }]
+    expect costs(face) == [(1, 0, 2)]
   }
+}
+
+// Returns the order in which a bell that moves 8 mm and a jaw that moves 2 mm would go.
+fn order(bell: Tolerance, jaw: Tolerance) -> List<Text> {
+  face = Figure.new(
+    [joint("head", none, 0.0, true), joint("bell", 0), joint("jaw", 0)],
+    [pose("", [still, shifted(0.0, 8.0, 0.0), shifted(0.0, 2.0, 0.0)])],
+    [point(0.0, [(1, 10_000)]), point(0.0, [(2, 10_000)])],
+  )
+  rank(face, face, [bell, jaw]).map(found => face.joints[found.joint].name)
+}
+
+test "the smaller share goes first, and the smaller distance in a tie" {
+  expect order(bell: 4.001, jaw: 1) == ["bell", "jaw"]
+  expect order(bell: 4, jaw: 1) == ["jaw", "bell"]
+  expect order(bell: 0.001, jaw: 0) == ["bell", "jaw"]
+  expect order(bell: 0, jaw: 0) == ["jaw", "bell"]
+}
+
+test "the largest share needn't be the furthest point's, or be in its pose" {
+  // The lid lifts a point of its own by 8 mm, and one of the head's by 2 mm in another pose.
+  var poses = List.filled(40, pose("", [still, still]))
+  poses[each(0, 21)] = pose("", [still, shifted(0.0, 4.0, 0.0)])
+  poses[each(1, 20, 39)] = pose("", [still, turned(0.0, 0.0, 180.0)])
+  face = Figure.new([joint("head", none, 0.0, true), joint("lid", 0)], poses, [
+    point(4.0, [(1, 10_000)]),
+    point(0.0, [(0, 5_000), (1, 5_000)]),
+  ])
+  expect rank(face, face, [10, 1])
+    == [Candidate { joint: 1, heir: 0, distance: 8, share: Share { distance: 2, tolerance: 1 } }]
 }
 
 // Makes the removal, and plays the result with the plain player.
@@ -48,14 +80,38 @@ fn real_cost(original: Figure, current: Figure, candidate: Candidate) -> F64 {
   largest
 }
 
-test "each cost is what the removal really does, after earlier removals too" (recipe: Recipe) {
-  original = recipe.figure()
+// The same for its share, with each distance off by `error` before it's rounded.
+fn real_share(
+  original: Figure,
+  current: Figure,
+  candidate: Candidate,
+  demands: Parts,
+  error: F64,
+) -> F64 {
+  smaller = current.without(candidate.joint, candidate.heir) else panic("these figures are small")
+  var largest = 0.0
+  for at, point in current.points {
+    thousandths = ((model.point_gap(original, smaller, at) + error) * 1000.0).round()
+    if point.weight_on(candidate.joint) > 0 and thousandths > 0.0 {
+      largest = max(largest, thousandths / F64(model.tolerance(original, demands, at).units))
+    }
+  }
+
+  largest
+}
+
+test "each cost is what the removal really does, after earlier removals too" (
+  recipe: Recipe,
+  seed: u32,
+) {
+  (original, demands) = (recipe.figure(), recipe.parts(seed))
   var current = copy original
   loop {
-    candidates = rank(original, current)
+    candidates = rank(original, current, demands.tolerances(original))
     expect candidates
       .map(
         each_one => (
+          model.fraction(each_one.share),
           each_one.distance,
           each_one.heir > each_one.joint,
           each_one.joint,
@@ -67,6 +123,9 @@ test "each cost is what the removal really does, after earlier removals too" (re
     for candidate in candidates {
       expected = real_cost(original, current, candidate)
       expect (F64(candidate.distance.units) / 1000.0 - expected).abs() <= 0.000501
+      expect real_share(original, current, candidate, demands, -1e-6)
+        <= model.fraction(candidate.share)
+        <= real_share(original, current, candidate, demands, 1e-6)
     }
 
     worst = candidates.last() else break

@@ -4,7 +4,7 @@ import ./model
 import ./motion
 
 test "lists the removals, and the parts that differ, worst first" {
-  expect simplification(arm(), simplifier.simplify(arm(), 100, 1)) == """
+  expect simplification(arm(), simplifier.simplify(arm(), parts.uniform(100), 1)) == """
     Removed 2 of 3 joints, which leaves 1.
 
     removed   weights to      mm
@@ -32,7 +32,7 @@ test "lists five parts at most, each by its worst point" {
   }
 
   hand = Figure.new(joints, [pose("spread", motions)], points)
-  worst = worst_parts(hand, simplifier.simplify(hand, 7, 1).figure)
+  worst = worst_parts(hand, simplifier.simplify(hand, parts.uniform(7), 1).figure)
   expect worst.map(each_one => (each_one.point, each_one.distance.units))
     == [(13, 7_000), (11, 6_000), (9, 5_000), (7, 4_000), (5, 3_000)]
 }
@@ -42,7 +42,11 @@ test "by the plain player, each difference is real and the first is the largest"
   millimeters: u8,
 ) {
   original = recipe.figure()
-  smaller = simplifier.simplify(original, compare.Distance.units(Int(millimeters) * 1000), 1).figure
+  smaller = simplifier.simplify(
+    original,
+    parts.uniform(compare.Distance.units(Int(millimeters) * 1000)),
+    1,
+  ).figure
   worst = worst_parts(original, smaller)
   for difference in worst {
     gap = model.position(original, difference.pose, difference.point)

@@ -1,14 +1,16 @@
-// Removes joints one at a time, always taking the removal that disturbs the poses least.
+// Removes joints one at a time, always taking the removal that uses least of its tolerances.
 import ./compare { Distance }
 import ./figure { Figure, Name }
 import ./lineage
+import ./parts { Parts, Tolerance }
 import ./ranking { Candidate }
+import ./shares { Share }
 
 pub type JointLimit = Int where it >= 1
 
-pub data Removal { joint: Name, heir: Name, distance: Distance }
+pub data Removal { joint: Name, heir: Name, distance: Distance, share: Share }
 
-// `rejected` has the best removal of each joint that the tolerance saved. It's empty if the joint
+// `rejected` has the best removal of each joint that a tolerance saved. It's empty if the joint
 // limit was reached first.
 pub data Outcome {
   figure: Figure,
@@ -20,32 +22,32 @@ pub data Outcome {
 
 pub spec data Step { before: Figure, chosen: Candidate, after: Figure }
 
-// A removal is rejected if it costs too much, if the format can't hold it, or if it takes any point
-// past the tolerance.
+// A removal is rejected if its share is too much, if the format can't hold it, or if it takes any
+// point past its own tolerance.
 spec fn is_rejected(
   original: Figure,
   current: Figure,
   candidate: Candidate,
-  tolerance: Distance,
+  tolerances: [Tolerance],
 ) -> Bool {
-  if not current.allows(candidate.joint, candidate.heir) or candidate.distance > tolerance {
+  if not current.allows(candidate.joint, candidate.heir) or candidate.share.is_too_much() {
     return true
   }
 
   smaller = current.without(candidate.joint, candidate.heir) else return true
-  not compare.stays_within(original, smaller, tolerance)
+  not compare.stays_within_each(original, smaller, tolerances)
 }
 
 // The step makes the best removal that isn't rejected.
-spec fn is_best(original: Figure, step: Step, tolerance: Distance) -> Bool {
+spec fn is_best(original: Figure, step: Step, demands: Parts) -> Bool {
   compare.is_comparable(original, step.before)
     and step.before.allows(step.chosen.joint, step.chosen.heir)
     and figure.is_removal(step.before, step.after, step.chosen.joint, step.chosen.heir)
-    and step.chosen.distance <= tolerance
-    and ranking.rank(original, step.before).has(step.chosen)
-    and every other in ranking.rank(original, step.before) {
+    and not step.chosen.share.is_too_much()
+    and ranking.rank(original, step.before, demands.tolerances(original)).has(step.chosen)
+    and every other in ranking.rank(original, step.before, demands.tolerances(original)) {
       if ranking.goes_before(other, step.chosen) {
-        is_rejected(original, step.before, other, tolerance)
+        is_rejected(original, step.before, other, demands.tolerances(original))
       }
     }
 }
@@ -65,12 +67,13 @@ spec fn describes(row: Removal, current: Figure, candidate: Candidate) -> Bool {
     and row.joint == current.joints[candidate.joint].name
     and row.heir == current.joints[candidate.heir].name
     and row.distance == candidate.distance
+    and row.share == candidate.share
 }
 
 // Stops at `limit` joints, or sooner if every removal that's left is rejected.
-pub fn simplify(original: Figure, tolerance: Distance, limit: JointLimit) -> Outcome {
+pub fn simplify(original: Figure, demands: Parts, limit: JointLimit) -> Outcome {
   claim identical(result.figure, original)
-    or compare.stays_within(original, result.figure, tolerance)
+    or compare.stays_within_each(original, result.figure, demands.tolerances(original))
   claim figure.string_names(result.figure.joints) == figure.string_names(original.joints)
   claim compare.is_comparable(original, result.figure)
   claim result.figure.joints.size + result.removed.size == original.joints.size
@@ -79,15 +82,16 @@ pub fn simplify(original: Figure, tolerance: Distance, limit: JointLimit) -> Out
 
   // The figure comes from the original by the listed removals alone, and each was the best.
   claim leads(original, result.steps, result.figure) and result.steps.size == result.removed.size
-  claim every step in result.steps { is_best(original, step, tolerance) }
+  claim every step in result.steps { is_best(original, step, demands) }
   claim every at, step in result.steps { describes(result.removed[at], step.before, step.chosen) }
 
   // It doesn't stop early.
   claim result.figure.joints.size <= limit
-    or every candidate in ranking.rank(original, result.figure) {
-      is_rejected(original, result.figure, candidate, tolerance)
+    or every candidate in ranking.rank(original, result.figure, demands.tolerances(original)) {
+      is_rejected(original, result.figure, candidate, demands.tolerances(original))
     }
 
+  tolerances = demands.tolerances(original)
   var current = copy original, removed = List<Removal>()
   spec var steps: [Step] = []
   spec var origins = range_list(0, original.joints.size)
@@ -95,10 +99,10 @@ pub fn simplify(original: Figure, tolerance: Distance, limit: JointLimit) -> Out
   while current.joints.size > limit {
     // The steps so far lead from the original to `current`, and each was the best at the time.
     invariant leads(original, steps, current) and steps.size == removed.size
-    invariant every step in steps { is_best(original, step, tolerance) }
+    invariant every step in steps { is_best(original, step, demands) }
 
-    candidates = ranking.rank(original, current)
-    (chosen, smaller) = first_accepted(original, current, candidates, tolerance) else {
+    candidates = ranking.rank(original, current, tolerances)
+    (chosen, smaller) = first_accepted(original, current, candidates, tolerances) else {
       rejected = best_of_each_joint(current, candidates)
       return Outcome {
         figure: current,
@@ -111,7 +115,7 @@ pub fn simplify(original: Figure, tolerance: Distance, limit: JointLimit) -> Out
 
     removed.push(named(current, chosen))
     spec step = Step { before: current, chosen, after: smaller }
-    prove is_best(original, step, tolerance)
+    prove is_best(original, step, demands)
     spec steps = steps + [step]
     proof lineage.descends_after_removal(
       original, current, smaller, origins, chosen.joint, chosen.heir,
@@ -130,22 +134,23 @@ pub fn simplify(original: Figure, tolerance: Distance, limit: JointLimit) -> Out
 }
 
 // The ranking only proposes. What decides is playing every pose of the figure that would be
-// written, against the original, so neither rounding nor earlier removals can take it past the
+// written, against the original, so neither rounding nor earlier removals can take a point past its
 // tolerance.
 fn first_accepted(
   original: Figure,
   current: Figure,
   candidates: [Candidate],
-  tolerance: Distance,
+  tolerances: [Tolerance],
 ) -> (Candidate, Figure)? {
   proved require every candidate in candidates { current.allows(candidate.joint, candidate.heir) }
   proved require ranking.is_ranked(candidates), compare.is_comparable(original, current)
+  proved require tolerances.size == original.points.size
 
   claim if result is some((chosen, smaller)) {
     candidates.has(chosen)
-      and chosen.distance <= tolerance
+      and not chosen.share.is_too_much()
       and identical(current.without(chosen.joint, chosen.heir), some(smaller))
-      and compare.stays_within(original, smaller, tolerance)
+      and compare.stays_within_each(original, smaller, tolerances)
   }
 
   claim every other in candidates {
@@ -155,14 +160,14 @@ fn first_accepted(
       true
     }
 
-    if is_passed_over { is_rejected(original, current, other, tolerance) }
+    if is_passed_over { is_rejected(original, current, other, tolerances) }
   }
 
   for candidate in candidates {
-    if candidate.distance > tolerance { break }
+    if candidate.share.is_too_much() { break }
 
     smaller = current.without(candidate.joint, candidate.heir) else continue
-    if compare.is_within(original, smaller, tolerance) { return (candidate, smaller) }
+    if compare.is_within(original, smaller, tolerances) { return (candidate, smaller) }
   }
 
   none
@@ -182,5 +187,6 @@ fn named(current: Figure, candidate: Candidate) -> Removal {
     joint: current.joints[candidate.joint].name,
     heir: current.joints[candidate.heir].name,
     distance: candidate.distance,
+    share: candidate.share,
   }
 }

@@ -2,24 +2,30 @@ import vectors { vec3 }
 import ./builders { Recipe, arm, crane, joint, point, pose }
 import ./model
 import ./motion { shifted, still }
+import ./parts { Line, uniform }
 
 fn names(puppet: Figure) -> List<Name> { puppet.joints.map(each_joint => each_joint.name) }
 
+// A removal whose furthest point also has its largest share.
+fn removal(removed: Name, heir: Name, distance: Distance, tolerance: Tolerance) -> Removal {
+  Removal { joint: removed, heir, distance, share: Share { distance, tolerance } }
+}
+
 test "a removal that changes nothing is made even with no tolerance" {
-  outcome = simplify(arm(), 0, 1)
+  outcome = simplify(arm(), uniform(0), 1)
   expect names(outcome.figure) == ["shoulder", "wrist"]
-  expect outcome.removed == [Removal { joint: "elbow", heir: "wrist", distance: 0 }]
-  expect outcome.rejected == [Removal { joint: "shoulder", heir: "wrist", distance: 70.711 }]
+  expect outcome.removed == [removal("elbow", "wrist", 0, 0)]
+  expect outcome.rejected == [removal("shoulder", "wrist", 70.711, 0)]
 }
 
 test "a removal may reach the tolerance, but not exceed it" {
-  expect names(simplify(arm(), 70.711, 1).figure) == ["wrist"]
-  expect names(simplify(arm(), 70.710, 1).figure) == ["shoulder", "wrist"]
+  expect names(simplify(arm(), uniform(70.711), 1).figure) == ["wrist"]
+  expect names(simplify(arm(), uniform(70.710), 1).figure) == ["shoulder", "wrist"]
 }
 
 test "it stops at the limit, and leaves a figure that fits as it is" {
-  expect simplify(arm(), 1000, 2).removed.size == 1
-  outcome = simplify(arm(), 1000, each(3, 4))
+  expect simplify(arm(), uniform(1000), 2).removed.size == 1
+  outcome = simplify(arm(), uniform(1000), each(3, 4))
   expect outcome.figure == arm() and outcome.removed == [] and outcome.rejected == []
 }
 
@@ -30,9 +36,9 @@ test "small errors can't add up past the tolerance" {
     [pose("up", [still, shifted(0.0, 6.0, 0.0), shifted(0.0, 6.0, 0.0)])],
     [point(0.0, [(1, 5_000), (2, 5_000)])],
   )
-  outcome = simplify(shared_point, 5, 1)
-  expect outcome.removed == [Removal { joint: "a", heir: "base", distance: 3 }]
-  expect outcome.rejected == [Removal { joint: "b", heir: "base", distance: 6 }]
+  outcome = simplify(shared_point, uniform(5), 1)
+  expect outcome.removed == [removal("a", "base", 3, 5)]
+  expect outcome.rejected == [removal("b", "base", 6, 5)]
 }
 
 test "one pose among many saves a joint" {
@@ -41,7 +47,7 @@ test "one pose among many saves a joint" {
   face = Figure.new([joint("head", none, 0.0, true), joint("eyelid", 0)], poses, [
     point(0.0, [(1, 10_000)]),
   ])
-  expect names(simplify(face, 1, 1).figure) == ["head", "eyelid"]
+  expect names(simplify(face, uniform(1), 1).figure) == ["head", "eyelid"]
 }
 
 test "a joint with a string stays, even if nothing follows it" {
@@ -50,17 +56,14 @@ test "a joint with a string stays, even if nothing follows it" {
     [pose("", [still, shifted(9.0, 0.0, 0.0), still])],
     [point(0.0, [(0, 10_000)])],
   )
-  expect names(simplify(bare, 1, 1).figure) == ["body", "hook"]
+  expect names(simplify(bare, uniform(1), 1).figure) == ["body", "hook"]
 }
 
 test "a removal whose folded shift is out of range is passed over for a dearer one" {
-  (free, dearer) = (
-    Removal { joint: "crane", heir: "base", distance: 0 },
-    Removal { joint: "bell", heir: "base", distance: 2 },
-  )
-  expect simplify(crane(5e8), 5, 1).removed == [free, dearer]
+  (free, dearer) = (removal("crane", "base", 0, 0), removal("bell", "base", 2, 5))
+  expect simplify(crane(5e8), uniform(5), 1).removed == [free, dearer]
 
-  outcome = simplify(crane(5e8 + 0.001), 5, 1)
+  outcome = simplify(crane(5e8 + 0.001), uniform(5), 1)
   expect outcome.removed == [dearer] and outcome.rejected == [free]
   expect names(outcome.figure) == ["base", "crane", "hook"]
 }
@@ -71,14 +74,15 @@ test "of joints that share a name, the one with the string is the one that stays
     [pose("", [still, still, still, still])],
     [point(0.0, [(3, 10_000)])],
   )
-  expect simplify(twins, 0, 1).figure.joints == [joint("x", none, 3.0, true)]
+  expect simplify(twins, uniform(0), 1).figure.joints == [joint("x", none, 3.0, true)]
 }
 
 test "a wrong ranking can't get a bad removal through" {
-  (bad, good) =
-    (Candidate { joint: 1, heir: 0, distance: 0 }, Candidate { joint: 1, heir: 2, distance: 0 })
-  expect first_accepted(arm(), arm(), [bad], 1) is none
-  expect first_accepted(arm(), arm(), [bad, good], 1) is some((chosen, _)) and chosen == good
+  bad = Candidate { joint: 1, heir: 0, distance: 0, share: Share { distance: 0, tolerance: 1 } }
+  good = Candidate { ..bad, heir: 2 }
+  expect first_accepted(arm(), arm(), [bad], [1, 1, 1, 1]) is none
+  expect first_accepted(arm(), arm(), [bad, good], [1, 1, 1, 1]) is some((chosen, _))
+    and chosen == good
 }
 
 test "by the plain player, the result is within the tolerance, and no further removal would be" (
@@ -86,7 +90,7 @@ test "by the plain player, the result is within the tolerance, and no further re
   millimeters: u8,
 ) {
   original = recipe.figure()
-  smaller = simplify(original, Distance.units(Int(millimeters) * 1000), 1).figure
+  smaller = simplify(original, uniform(Distance.units(Int(millimeters) * 1000)), 1).figure
   expect model.largest_gap(original, smaller) <= F64(millimeters) + 0.000501
   for kept in original.joints {
     if kept.has_string {
@@ -104,7 +108,7 @@ test "by the plain player, the result is within the tolerance, and no further re
 
 test "after all removals, the joints that remain move just as they did" (recipe: Recipe) {
   original = recipe.figure()
-  smaller = simplify(original, each(5, 50, 1_000_000), 1).figure
+  smaller = simplify(original, uniform(each(5, 50, 1_000_000)), 1).figure
   for now, kept in smaller.joints {
     was = original.joints.find_where(other => other.name == kept.name) else panic("a new joint")
     for at in 0..original.poses.size {
@@ -120,12 +124,20 @@ test "after all removals, the joints that remain move just as they did" (recipe:
 test "the rejected list has each removable joint once, with its best heir" (
   recipe: Recipe,
   millimeters: u8,
+  seed: u32,
 ) {
   original = recipe.figure()
-  outcome = simplify(original, Distance.units(Int(millimeters) * 100), 1)
+  demands = if each(false, true) {
+    recipe.parts(seed)
+  } else {
+    uniform(Distance.units(Int(millimeters) * 100))
+  }
+
+  outcome = simplify(original, demands, 1)
   joints = outcome.figure.joints
-  candidates = ranking.rank(original, outcome.figure)
-  expect outcome.rejected.map(row => row.distance).is_sorted()
+  candidates = ranking.rank(original, outcome.figure, demands.tolerances(original))
+  expect outcome.rejected.map(row => (model.fraction(row.share), row.distance)).is_sorted()
+  if demands.lines.is_empty() { expect outcome.rejected.map(row => row.distance).is_sorted() }
   for at, kept in joints {
     best = candidates
       .filter(candidate => candidate.joint == at)
@@ -134,8 +146,49 @@ test "the rejected list has each removable joint once, with its best heir" (
         joint: kept.name,
         heir: joints[candidate.heir].name,
         distance: candidate.distance,
+        share: candidate.share,
       })
 
     expect outcome.rejected.filter(row => row.joint == kept.name) == best
+  }
+}
+
+test "a loose part is spent before a tight one, though it moves further" {
+  face = Figure.new(
+    [joint("head", none, 0.0, true), joint("jaw", 0), joint("bell", 0)],
+    [pose("", [still, shifted(0.0, 2.0, 0.0), shifted(0.0, 9.0, 0.0)])],
+    [point(0.0, [(1, 10_000)]), point(0.0, [(2, 10_000)])],
+  )
+  expect simplify(face, uniform(10), 2).removed == [removal("jaw", "head", 2, 10)]
+
+  demands = Parts { lines: [Line { name: "jaw", tolerance: 2 }], rest: 10 }
+  expect simplify(face, demands, 1).removed
+    == [removal("bell", "head", 9, 10), removal("jaw", "head", 2, 2)]
+}
+
+test "a point keeps its tolerance after its joint is removed" {
+  // The bell never moves by itself, so it goes first, and its point then follows the cap.
+  hat = Figure.new(
+    [joint("head", none, 0.0, true), joint("cap", 0), joint("bell", 1)],
+    [pose("", [still, shifted(0.0, 4.0, 0.0), still])],
+    [point(0.0, [(1, 10_000)]), point(0.0, [(2, 10_000)])],
+  )
+  outcome = simplify(hat, Parts { lines: [Line { name: "bell", tolerance: 3 }], rest: 10 }, 1)
+  expect names(outcome.figure) == ["head", "cap"]
+  expect outcome.rejected == [removal("cap", "head", 4, 3)]
+}
+
+test "by the plain player, each point is within its own tolerance, and no further removal would be" (
+  recipe: Recipe,
+  seed: u32,
+) {
+  (original, demands) = (recipe.figure(), recipe.parts(seed))
+  smaller = simplify(original, demands, 1).figure
+  expect model.largest_excess(original, smaller, demands) <= 0.000501
+  for at, heirs in smaller.all_heirs() {
+    for heir in heirs {
+      further = smaller.without(at, heir) else panic("these figures are small")
+      expect model.largest_excess(original, further, demands) > 0.000499
+    }
   }
 }
