@@ -118,15 +118,16 @@ fn any_tolerance(edit rng: random.Rng) -> Tolerance {
   choices[rng.below(7)]
 }
 
-// Gives some of the figure's joints their own tolerances.
+// Gives some of the figure's joints their own tolerances, and keeps a few.
 pub fn Recipe.parts(self, seed: u32) -> Parts {
-  var rng = random.new(u64(seed)), lines = List<Line>()
+  var rng = random.new(u64(seed)), lines = List<Line>(), kept = Set<Text>()
   for at in 0..@joint_count {
+    if rng.below(6) == 0 { _ = kept.add("joint {at}") }
     if rng.below(2) == 0 {
       lines.push(Line { name: "joint {at}", tolerance: any_tolerance(edit rng) })
     }
   }
 
   rng.shuffle(edit lines)
-  Parts { lines, rest: any_tolerance(edit rng) }
+  Parts { lines, rest: any_tolerance(edit rng), kept }
 }

@@ -192,10 +192,11 @@ fn simplify_file(path: Path, options: Simplify) {
   out = options.out.path()
   check_output(out, path, as_read)  // So that a mistake doesn't cost a whole run.
 
-  outcome = simplifier.simplify(original, parts.uniform(options.tolerance), options.joints else 1)
+  demands = parts.uniform(options.tolerance)
+  outcome = simplifier.simplify(original, demands, options.joints else 1)
   summary = report.simplification(original, outcome)
   if options.joints is some(limit) and outcome.figure.joints.size > limit {
-    var message = report.shortfall(outcome, limit)
+    var message = report.shortfall(outcome, demands, limit)
     print(summary) catch e { message.add("; {e.message}") }
     fail Failure { trouble: :too_many_joints, message }
   }

@@ -7,8 +7,11 @@ pub type Tolerance = Distance where it >= 0, "can't be negative"
 // A tolerance for every joint with this name, and for all that hangs below those.
 pub data Line { name: Name, tolerance: Tolerance }
 
-// `rest` is the tolerance wherever no line gives one.
-pub data Parts { lines: List<Line> = [], rest: Tolerance }
+pub data Parts {
+  lines: List<Line> = [],
+  rest: Tolerance,          // the tolerance wherever no line gives one
+  kept: Set<Text> = Set(),  // the names of the joints that are never removed
+}
 
 pub fn uniform(tolerance: Tolerance) -> Parts { Parts { rest: tolerance } }
 

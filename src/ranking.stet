@@ -57,20 +57,35 @@ pub spec fn lists(candidates: [Candidate], joint: Int, heir: Int) -> Bool {
   any candidate in candidates { candidate.joint == joint and candidate.heir == heir }
 }
 
-// Returns every removal that `current` allows, with the best first.
-pub fn rank(original: Figure, current: Figure, tolerances: [Tolerance]) -> List<Candidate> {
+// Returns every removal that `current` allows, but for those of kept joints, with the best first.
+pub fn rank(
+  original: Figure,
+  current: Figure,
+  tolerances: [Tolerance],
+  kept: Set<Text>,
+) -> List<Candidate> {
   require compare.is_comparable(original, current), tolerances.size == original.points.size
 
-  claim every candidate in result { current.allows(candidate.joint, candidate.heir) }
+  claim every candidate in result {
+    current.allows(candidate.joint, candidate.heir)
+      and not kept.has(current.joints[candidate.joint].name)
+  }
+
   claim every joint in 0..current.joints.size {
     every heir in 0..current.joints.size {
-      if current.allows(joint, heir) { lists(result, joint, heir) }
+      if current.allows(joint, heir) and not kept.has(current.joints[joint].name) {
+        lists(result, joint, heir)
+      }
     }
   }
 
   claim is_ranked(result)
 
-  heirs = current.all_heirs()
+  var heirs = current.all_heirs()
+  for at, joint in current.joints {
+    if kept.has(joint.name) { heirs[at].clear() }
+  }
+
   worst = parallel.fold(
     current.poses.size,
     part_count,

@@ -5,7 +5,7 @@ import ./parts { Parts, uniform }
 
 // Ranks a figure that has one tolerance, and returns each removal's joint, heir and distance.
 fn costs(puppet: Figure) -> List<(Size, Size, Distance)> {
-  rank(puppet, puppet, uniform(5).tolerances(puppet))
+  rank(puppet, puppet, uniform(5).tolerances(puppet), Set())
     .map(found => (found.joint, found.heir, found.distance))
 }
 
@@ -42,7 +42,7 @@ fn order(bell: Tolerance, jaw: Tolerance) -> List<Text> {
     [pose("", [still, shifted(0.0, 8.0, 0.0), shifted(0.0, 2.0, 0.0)])],
     [point(0.0, [(1, 10_000)]), point(0.0, [(2, 10_000)])],
   )
-  rank(face, face, [bell, jaw]).map(found => face.joints[found.joint].name)
+  rank(face, face, [bell, jaw], Set()).map(found => face.joints[found.joint].name)
 }
 
 test "the smaller share goes first, and the smaller distance in a tie" {
@@ -61,7 +61,7 @@ test "the largest share needn't be the furthest point's, or be in its pose" {
     point(4.0, [(1, 10_000)]),
     point(0.0, [(0, 5_000), (1, 5_000)]),
   ])
-  expect rank(face, face, [10, 1])
+  expect rank(face, face, [10, 1], Set())
     == [Candidate { joint: 1, heir: 0, distance: 8, share: Share { distance: 2, tolerance: 1 } }]
 }
 
@@ -107,7 +107,7 @@ test "each cost is what the removal really does, after earlier removals too" (
   (original, demands) = (recipe.figure(), recipe.parts(seed))
   var current = copy original
   loop {
-    candidates = rank(original, current, demands.tolerances(original))
+    candidates = rank(original, current, demands.tolerances(original), Set())
     expect candidates
       .map(
         each_one => (

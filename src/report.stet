@@ -3,7 +3,7 @@
 import unicode
 import ./compare { Difference }
 import ./figure { Figure }
-import ./parts { part_of }
+import ./parts { Parts, part_of }
 import ./simplifier { Outcome, Removal }
 
 const max_differences = 5
@@ -49,12 +49,13 @@ pub fn simplification(original: Figure, outcome: Outcome) -> Text {
 }
 
 // Explains why the joint limit wasn't met.
-pub fn shortfall(outcome: Outcome, limit: Int) -> Text {
-  strings = outcome.figure.joints.count(joint => joint.has_string)
-  reason: Text = if strings > limit {
-    "{strings} have strings"
+pub fn shortfall(outcome: Outcome, demands: Parts, limit: Int) -> Text {
+  fixed = outcome.figure.joints.count(joint => joint.has_string or demands.kept.has(joint.name))
+  why_fixed = if demands.kept.is_empty() { "have strings" } else { "have strings or are kept" }
+  reason: Text = if fixed > limit {
+    "{fixed} {why_fixed}"
   } else if outcome.rejected.is_empty() {
-    "the rest have strings or hold the tree together"
+    "the rest {why_fixed} or hold the tree together"
   } else {
     "every further removal was rejected"
   }

@@ -57,3 +57,17 @@ test "by the plain player, each difference is real and the first is the largest"
   reported = if worst.is_empty() { 0.0 } else { F64(worst[0].distance.units) / 1000.0 }
   expect (model.largest_gap(original, smaller) - reported).abs() <= 0.000501
 }
+
+fn why_over(kept: [Text], limit: Int) -> Text {
+  demands = Parts { rest: 0, kept: Set.of(kept) }
+  shortfall(simplifier.simplify(arm(), demands, limit), demands, limit)
+}
+
+test "a missed limit is blamed on strings and kept joints only if they alone pass it" {
+  expect why_over(["elbow"], 1)
+    .ends_with("3 joints remain, over the limit of 1, as 2 have strings or are kept")
+  expect why_over(["elbow"], 2).ends_with("as every further removal was rejected")
+
+  // The wrist has a string too, and counts once.
+  expect why_over(["wrist"], 1).ends_with("as every further removal was rejected")
+}

@@ -44,8 +44,14 @@ spec fn is_best(original: Figure, step: Step, demands: Parts) -> Bool {
     and step.before.allows(step.chosen.joint, step.chosen.heir)
     and figure.is_removal(step.before, step.after, step.chosen.joint, step.chosen.heir)
     and not step.chosen.share.is_too_much()
-    and ranking.rank(original, step.before, demands.tolerances(original)).has(step.chosen)
-    and every other in ranking.rank(original, step.before, demands.tolerances(original)) {
+    and ranking.rank(original, step.before, demands.tolerances(original), demands.kept)
+      .has(step.chosen)
+    and every other in ranking.rank(
+      original,
+      step.before,
+      demands.tolerances(original),
+      demands.kept,
+    ) {
       if ranking.goes_before(other, step.chosen) {
         is_rejected(original, step.before, other, demands.tolerances(original))
       }
@@ -79,6 +85,11 @@ pub fn simplify(original: Figure, demands: Parts, limit: JointLimit) -> Outcome 
   claim result.figure.joints.size + result.removed.size == original.joints.size
   claim result.figure.joints.size >= min(limit, original.joints.size)
   claim lineage.descends(original, result.figure, result.origins)
+  claim every at, joint in original.joints {
+    if demands.kept.has(joint.name) { result.origins.has(at) }
+  }
+
+  claim every row in result.rejected { not demands.kept.has(row.joint) }
 
   // The figure comes from the original by the listed removals alone, and each was the best.
   claim leads(original, result.steps, result.figure) and result.steps.size == result.removed.size
@@ -87,7 +98,12 @@ pub fn simplify(original: Figure, demands: Parts, limit: JointLimit) -> Outcome 
 
   // It doesn't stop early.
   claim result.figure.joints.size <= limit
-    or every candidate in ranking.rank(original, result.figure, demands.tolerances(original)) {
+    or every candidate in ranking.rank(
+      original,
+      result.figure,
+      demands.tolerances(original),
+      demands.kept,
+    ) {
       is_rejected(original, result.figure, candidate, demands.tolerances(original))
     }
 
@@ -101,7 +117,7 @@ pub fn simplify(original: Figure, demands: Parts, limit: JointLimit) -> Outcome 
     invariant leads(original, steps, current) and steps.size == removed.size
     invariant every step in steps { is_best(original, step, demands) }
 
-    candidates = ranking.rank(original, current, tolerances)
+    candidates = ranking.rank(original, current, tolerances, demands.kept)
     (chosen, smaller) = first_accepted(original, current, candidates, tolerances) else {
       rejected = best_of_each_joint(current, candidates)
       return Outcome {

@@ -135,7 +135,7 @@ test "the rejected list has each removable joint once, with its best heir" (
 
   outcome = simplify(original, demands, 1)
   joints = outcome.figure.joints
-  candidates = ranking.rank(original, outcome.figure, demands.tolerances(original))
+  candidates = ranking.rank(original, outcome.figure, demands.tolerances(original), demands.kept)
   expect outcome.rejected.map(row => (model.fraction(row.share), row.distance)).is_sorted()
   if demands.lines.is_empty() { expect outcome.rejected.map(row => row.distance).is_sorted() }
   for at, kept in joints {
@@ -185,10 +185,33 @@ test "by the plain player, each point is within its own tolerance, and no furthe
   (original, demands) = (recipe.figure(), recipe.parts(seed))
   smaller = simplify(original, demands, 1).figure
   expect model.largest_excess(original, smaller, demands) <= 0.000501
+  expect demands.kept.all(name => names(smaller).has(name))
   for at, heirs in smaller.all_heirs() {
+    if demands.kept.has(smaller.joints[at].name) { continue }
     for heir in heirs {
       further = smaller.without(at, heir) else panic("these figures are small")
       expect model.largest_excess(original, further, demands) > 0.000499
     }
   }
+}
+
+test "a kept joint stays and may inherit, but gains no string and doesn't keep its children" {
+  leg = Figure.new(
+    [joint("knee", none, 0.0, true), joint("ankle", 0), joint("toe", 1)],
+    [pose("", [still, still, still])],
+    [point(0.0, [(2, 10_000)])],
+  )
+  outcome = simplify(leg, Parts { rest: 0, kept: Set.of(["ankle"]) }, 1)
+  expect outcome.figure.joints == leg.joints[..2]
+  expect outcome.removed == [removal("toe", "ankle", 0, 0)] and outcome.rejected == []
+}
+
+test "keeping a name keeps every joint that has it" {
+  twins = Figure.new(
+    [joint("x", none, 1.0), joint("y", 0, 2.0), joint("x", 1, 3.0)],
+    [pose("", [still, still, still])],
+    [point(0.0, [(2, 10_000)])],
+  )
+  expect simplify(twins, Parts { rest: 0, kept: Set.of(["x"]) }, 1).figure.joints
+    == [joint("x", none, 1.0), joint("x", 0, 3.0)]
 }
