@@ -129,5 +129,5 @@ pub fn Recipe.parts(self, seed: u32) -> Parts {
   }
 
   rng.shuffle(edit lines)
-  Parts { lines, rest: any_tolerance(edit rng), kept }
+  Parts { lines, rest: any_tolerance(edit rng), kept, is_listed: true }
 }

@@ -177,7 +177,8 @@ fn simplify_file(path: Path, options: Simplify) {
       and last simplifier.simplify returned outcome
       and last save(_, saved) returned _
       and identical(saved, outcome.figure)
-      and io.printed() == report.simplification(original, outcome).bytes
+      and io.printed()
+        == report.simplification(original, outcome, parts.uniform(options.tolerance)).bytes
   }
 
   // A figure that's over the limit is always reported as that, whatever else goes wrong.
@@ -194,7 +195,7 @@ fn simplify_file(path: Path, options: Simplify) {
 
   demands = parts.uniform(options.tolerance)
   outcome = simplifier.simplify(original, demands, options.joints else 1)
-  summary = report.simplification(original, outcome)
+  summary = report.simplification(original, outcome, demands)
   if options.joints is some(limit) and outcome.figure.joints.size > limit {
     var message = report.shortfall(outcome, demands, limit)
     print(summary) catch e { message.add("; {e.message}") }

@@ -11,6 +11,7 @@ pub data Parts {
   lines: List<Line> = [],
   rest: Tolerance,          // the tolerance wherever no line gives one
   kept: Set<Text> = Set(),  // the names of the joints that are never removed
+  is_listed: Bool = false,  // whether there was a list, even an empty one
 }
 
 pub fn uniform(tolerance: Tolerance) -> Parts { Parts { rest: tolerance } }

@@ -32,7 +32,7 @@ fn parse(line: Str) -> Entry {
 
 // Fails at the first bad line. `rest` is the tolerance wherever the list gives none.
 pub fn decode(list: Str, original: Figure, rest: Tolerance) -> Parts {
-  claim if succeeds { result.rest == rest }
+  claim if succeeds { result.rest == rest and result.is_listed }
 
   // No line is ignored.
   claim if succeeds {
@@ -75,5 +75,5 @@ pub fn decode(list: Str, original: Figure, rest: Tolerance) -> Parts {
     }
   }
 
-  Parts { lines, rest, kept }
+  Parts { lines, rest, kept, is_listed: true }
 }

@@ -1,7 +1,7 @@
 // The text that the commands print. Names come from the file, so they only appear in tables, which
 // replace any control characters.
 import unicode
-import ./compare { Difference }
+import ./compare { Difference, Distance }
 import ./figure { Figure }
 import ./parts { Parts, part_of }
 import ./simplifier { Outcome, Removal }
@@ -33,8 +33,11 @@ fn sizes(figure: Figure) -> Text {
 fn joint_count(count: Int) -> Text { count.with_noun("joint", "joints") }
 
 // Says what was removed, what the tolerance saved, and where the result differs most.
-pub fn simplification(original: Figure, outcome: Outcome) -> Text {
+pub fn simplification(original: Figure, outcome: Outcome, demands: Parts) -> Text {
   claim result.ends_with(difference_table(original, worst_parts(original, outcome.figure)))
+  claim if demands.is_listed {
+    result.contains(part_table(demands, worst_of_lines(original, outcome.figure, demands)))
+  }
 
   removed = outcome.removed.size.with_commas()
   remaining = outcome.figure.joints.size.with_commas()
@@ -42,8 +45,18 @@ pub fn simplification(original: Figure, outcome: Outcome) -> Text {
     "Removed {removed} of {joint_count(original.joints.size)}, which leaves {remaining}.\n",
   ]
 
-  if not outcome.removed.is_empty() { sections.push(removal_table("removed", outcome.removed)) }
-  if not outcome.rejected.is_empty() { sections.push(removal_table("rejected", outcome.rejected)) }
+  if not outcome.removed.is_empty() {
+    sections.push(removal_table("removed", outcome.removed, demands))
+  }
+
+  if not outcome.rejected.is_empty() {
+    sections.push(removal_table("rejected", outcome.rejected, demands))
+  }
+
+  if demands.is_listed {
+    sections.push(part_table(demands, worst_of_lines(original, outcome.figure, demands)))
+  }
+
   sections.push(difference_table(original, worst_parts(original, outcome.figure)))
   sections.join("\n")
 }
@@ -63,13 +76,86 @@ pub fn shortfall(outcome: Outcome, demands: Parts, limit: Int) -> Text {
   "nothing was written: {outcome.figure.joints.size} joints remain, over the limit of {limit}, as {reason}"
 }
 
-fn removal_table(heading: Str, removals: [Removal]) -> Text {
-  var rows: List<List<Text>> = [[heading, "weights to", "mm"]]
+fn removal_table(heading: Str, removals: [Removal], demands: Parts) -> Text {
+  var rows: List<List<Text>> = [[heading, "weights to", "mm", "used"]]
   for removal in removals {
-    rows.push([removal.joint, removal.heir, "{removal.distance}"])
+    rows.push([removal.joint, removal.heir, "{removal.distance}", "{removal.share}"])
   }
 
-  unicode.format_table(rows, [:left, :left, :right])
+  if not demands.is_listed {
+    for edit row in rows { row.truncate(3) }
+  }
+
+  unicode.format_table(rows, [:left, :left, :right, :right])
+}
+
+// Returns the worst distance among the points that take their tolerance from each line, and then
+// among the rest.
+fn worst_of_lines(original: Figure, simplified: Figure, demands: Parts) -> List<Distance> {
+  require compare.is_comparable(original, simplified)
+
+  claim result.size == demands.lines.size + 1
+  claim every pose in 0..original.poses.size {
+    every at, point in original.points {
+      compare.gaps(original, simplified, pose)[at] <= result[demands.source(original, point)]
+    }
+  }
+
+  claim every line, distance in result {
+    distance == 0 or is_reached(original, simplified, demands, line, distance)
+  }
+
+  sources = demands.sources(original)
+  var worst = List.filled(demands.lines.size + 1, Distance(0))
+  for point, difference in compare.largest_differences(original, simplified) {
+    worst[sources[point]] = max(worst[sources[point]], difference.distance)
+  }
+
+  worst
+}
+
+// One of the line's points is that far from the original in some pose.
+spec fn is_reached(
+  original: Figure,
+  simplified: Figure,
+  demands: Parts,
+  line: Int,
+  distance: Distance,
+) -> Bool {
+  any at, point in original.points {
+    demands.source(original, point) == line and any pose in 0..original.poses.size {
+      compare.is_gap(original, simplified, pose, at, distance)
+    }
+  }
+}
+
+fn part_table(demands: Parts, worst: [Distance]) -> Text {
+  claim result == unicode.format_table(part_rows(demands, worst), [:left, :right, :right])
+
+  unicode.format_table(part_rows(demands, worst), [:left, :right, :right])
+}
+
+fn part_rows(demands: Parts, worst: [Distance]) -> List<List<Text>> {
+  require worst.size == demands.lines.size + 1
+
+  claim result.size == demands.lines.size + 2
+  claim every at, line in demands.lines {
+    shows_part(result[at + 1], line.name, line.tolerance, worst[at])
+  }
+
+  claim shows_part(result[result.size - 1], "(the rest)", demands.rest, worst[worst.size - 1])
+
+  var rows: List<List<Text>> = [["part", "allowed", "mm"]]
+  for at, line in demands.lines { rows.push([line.name, "{line.tolerance}", "{worst[at]}"]) }
+  rows.push(["(the rest)", "{demands.rest}", "{worst[demands.lines.size]}"])
+  rows
+}
+
+spec fn shows_part(row: [Text], name: Str, tolerance: Distance, worst: Distance) -> Bool {
+  row is [part, allowed, distance]
+    and part == name
+    and allowed == "{tolerance}"
+    and distance == "{worst}"
 }
 
 // Returns the largest differences, worst first. Each is in another part of the body, since the

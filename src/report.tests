@@ -2,9 +2,11 @@ import ./builders { Recipe, arm, joint, point, pose }
 import ./figure { Point }
 import ./model
 import ./motion
+import ./parts { Line }
 
 test "lists the removals, and the parts that differ, worst first" {
-  expect simplification(arm(), simplifier.simplify(arm(), parts.uniform(100), 1)) == """
+  demands = parts.uniform(100)
+  expect simplification(arm(), simplifier.simplify(arm(), demands, 1), demands) == """
     Removed 2 of 3 joints, which leaves 1.
 
     removed   weights to      mm
@@ -70,4 +72,47 @@ test "a missed limit is blamed on strings and kept joints only if they alone pas
 
   // The wrist has a string too, and counts once.
   expect why_over(["wrist"], 1).ends_with("as every further removal was rejected")
+}
+
+test "with a list, it gives the shares, and a row for each line and the rest" {
+  demands = Parts {
+    lines: [Line { name: "wrist", tolerance: 0 }, Line { name: "elbow", tolerance: 4 }],
+    rest: 1_000,
+    is_listed: true,
+  }
+
+  expect simplification(arm(), simplifier.simplify(arm(), demands, 1), demands) == """
+    Removed 2 of 3 joints, which leaves 1.
+
+    removed   weights to      mm  used
+    elbow     wrist        0.000    0%
+    shoulder  wrist       70.711   89%
+
+    part         allowed      mm
+    wrist          0.000   0.000
+    elbow          4.000   3.536
+    (the rest)  1000.000  70.711
+
+    differs most at  point  pose        mm
+    shoulder             0  1 wave  70.711
+    elbow                1  1 wave   3.536
+
+    """
+}
+
+test "by the plain player, each line has the worst distance of its own points" (
+  recipe: Recipe,
+  seed: u32,
+) {
+  (original, demands) = (recipe.figure(), recipe.parts(seed))
+  smaller = simplifier.simplify(original, demands, 1).figure
+  var expected = List.filled(demands.lines.size + 1, 0.0)
+  for at in 0..original.points.size {
+    line = model.source(original, demands, at) else demands.lines.size
+    expected[line] = max(expected[line], model.point_gap(original, smaller, at))
+  }
+
+  for line, distance in worst_of_lines(original, smaller, demands) {
+    expect (F64(distance) - expected[line]).abs() <= 0.000501
+  }
 }
