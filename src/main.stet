@@ -5,7 +5,8 @@ import system
 import ./compare
 import ./figure { Figure, Invalid }
 import ./figure_file
-import ./parts { Tolerance }
+import ./parts { Parts, Tolerance }
+import ./parts_file
 import ./report
 import ./sample
 import ./simplifier { JointLimit }
@@ -22,6 +23,7 @@ data Simplify {
   out: cli.File,         // where to write the smaller figure
   tolerance: Tolerance,  // how many millimeters a point may stray in any pose
   joints: JointLimit?,   // stop at N joints, and fail if more have to stay
+  parts: cli.File?,      // a file with lines of `NAME: MM` or `NAME: keep`, for parts that differ
 }
 
 data Sample { out: cli.File }
@@ -31,7 +33,10 @@ Options is cli.Cli { command as "COMMAND" }
 Sample is cli.Cli { out as "-o --out" }
 
 Simplify is cli.Cli {
-  out as "-o --out", tolerance as "-t --tolerance MM", joints as "-j --joints N"
+  out as "-o --out",
+  tolerance as "-t --tolerance MM",
+  joints as "-j --joints N",
+  parts as "--parts LIST"
 }
 
 table Trouble     | exit_code: u8 {
@@ -58,6 +63,15 @@ claim before io.save(out, _, _) {
         identical(out, chosen.out.path()) and io.is_same_file(file.path(), out) returned false
       :sample(chosen) => identical(out, chosen.out.path())
       :show(_) => false
+    }
+  }
+}
+
+// Nor is it the list of parts.
+claim before io.save(out, _, _) {
+  any cli.read<Options>(_, _, _, _, _) returned options {
+    if options.command is :simplify(_, chosen) and chosen.parts is some(list) {
+      io.is_same_file(list.path(), out) returned false
     }
   }
 }
@@ -92,6 +106,27 @@ fn load(path: Path) -> Figure {
   }
 }
 
+fn load_parts(options: Simplify, original: Figure) -> Parts {
+  claim if succeeds {
+    if options.parts is some(list) {
+      last io.read_text(path, _) returned text
+        and identical(path, list.path())
+        and identical(result, parts_file.decode(text, original, options.tolerance))
+    } else {
+      identical(result, parts.uniform(options.tolerance))
+    }
+  }
+
+  list = options.parts else return parts.uniform(options.tolerance)
+  text = io.read_text(list.path()) catch e { fail Failure { trouble: :bad_input, message: "{e}" } }
+  parts_file.decode(text, original, options.tolerance) catch bad {
+    fail Failure {
+      trouble: :bad_input,
+      message: "\"{list.path()}\": line {bad.number}, \"{bad.text}\": {bad.problem.message}",
+    }
+  }
+}
+
 // A figure is only written if its bytes read back as the figure that was measured.
 fn save(path: Path, figure: Figure) {
   claim before io.save(out, file, _) { identical(out, path) and figure_file.decode(file) == figure }
@@ -123,6 +158,24 @@ fn check_output(out: Path, input: Path, as_read: io.Stat?) {
   }
 }
 
+// Nor can it go to the list of parts, which may have been moved too.
+fn check_list_is_spared(out: Path, list: cli.File?, as_read: io.Stat?) {
+  claim if succeeds and list is some(file) { last io.is_same_file(file.path(), out) returned false }
+
+  file = list else return
+  {
+    if (as_read is not none and io.stat(out) == as_read) or io.is_same_file(file.path(), out) {
+      fail Failure { trouble: :bad_input, message: "--out would overwrite the list of parts" }
+    }
+  } catch io.Error(e) {
+    fail Failure { trouble: :lost_output, message: "{e}" }
+  }
+}
+
+fn stat_input(path: Path) -> io.Stat? {
+  io.stat(path) catch e { fail Failure { trouble: :bad_input, message: "{e}" } }
+}
+
 fn print(text: Str) {
   claim if succeeds { io.printed() == text.bytes }
 
@@ -134,8 +187,17 @@ fn print(text: Str) {
 fn simplify_file(path: Path, options: Simplify) {
   claim before save(_, saved) {
     last load returned original
-      and (identical(saved, original) or compare.stays_within(original, saved, options.tolerance))
+      and last load_parts returned demands
+      and (identical(saved, original)
+        or compare.stays_within_each(original, saved, demands.tolerances(original)))
       and figure.string_names(saved.joints) == figure.string_names(original.joints)
+  }
+
+  claim before save(_, saved) {
+    last load returned original
+      and (options.parts is not none
+        or identical(saved, original)
+        or compare.stays_within(original, saved, options.tolerance))
   }
 
   claim before save(_, saved) {
@@ -155,30 +217,34 @@ fn simplify_file(path: Path, options: Simplify) {
     after simplifier.simplify returned _ { last io.is_same_file(path, out) returned false }
   }
 
+  claim before save(out, _) {
+    after simplifier.simplify returned _ {
+      if options.parts is some(list) { last io.is_same_file(list.path(), out) returned false }
+    }
+  }
+
   // What's saved is the outcome for the input and these options, so simplify's claims hold of it.
   claim before load(input) { identical(input, path) }
+  claim before load_parts(given, named) {
+    identical(given, options) and last load returned original and identical(named, original)
+  }
+
   claim before save(out, saved) {
     identical(out, options.out.path())
       and last load returned original
-      and identical(
-        saved,
-        simplifier.simplify(
-          original,
-          parts.uniform(options.tolerance),
-          options.joints else 1,
-        ).figure,
-      )
+      and last load_parts returned demands
+      and identical(saved, simplifier.simplify(original, demands, options.joints else 1).figure)
   }
 
   // The report is about the figure that was saved, and it's all that's printed.
   claim save.calls.size <= 1
   claim if succeeds {
     last load returned original
+      and last load_parts returned demands
       and last simplifier.simplify returned outcome
       and last save(_, saved) returned _
       and identical(saved, outcome.figure)
-      and io.printed()
-        == report.simplification(original, outcome, parts.uniform(options.tolerance)).bytes
+      and io.printed() == report.simplification(original, outcome, demands).bytes
   }
 
   // A figure that's over the limit is always reported as that, whatever else goes wrong.
@@ -188,12 +254,14 @@ fn simplify_file(path: Path, options: Simplify) {
     }
   }
 
-  as_read = io.stat(path) catch e { fail Failure { trouble: :bad_input, message: "{e}" } }
+  as_read = stat_input(path)
   original = load(path)
+  list_as_read = if options.parts is some(list) { stat_input(list.path()) } else { none }
+  demands = load_parts(options, original)
   out = options.out.path()
   check_output(out, path, as_read)  // So that a mistake doesn't cost a whole run.
+  check_list_is_spared(out, options.parts, list_as_read)
 
-  demands = parts.uniform(options.tolerance)
   outcome = simplifier.simplify(original, demands, options.joints else 1)
   summary = report.simplification(original, outcome, demands)
   if options.joints is some(limit) and outcome.figure.joints.size > limit {
@@ -203,6 +271,7 @@ fn simplify_file(path: Path, options: Simplify) {
   }
 
   check_output(out, path, as_read)
+  check_list_is_spared(out, options.parts, list_as_read)
   save(out, outcome.figure)
   print(summary)
 }
