@@ -1,6 +1,7 @@
 #!/usr/bin/env python3
 """Runs a large figure through the built program, and one with as many joints as the format holds.
 
+Each is run again with a list that gives every joint but the root a tolerance of its own.
 To try another size: large.py JOINTS POSES POINTS"""
 import math
 import os
@@ -44,17 +45,32 @@ def check(size, tolerance, limit, seconds=None):
     shown = subprocess.check_output([program, "show", "in.fig"], text=True)
     assert len(shown.splitlines()) == size[0] + 3
 
-    start = time.time()
+    simplify(original, size, tolerance, limit, seconds, {})
+    own = {f"j{i}": tolerance + i / 1000 * rng.randrange(1000) for i in range(1, size[0])}
+    simplify(original, size, tolerance, limit, seconds, own)
+
+
+def simplify(original, size, tolerance, limit, seconds, own):
     options = ["-o", "out.fig", "-t", str(tolerance), "-j", str(limit)]
+    kept = list(own)[::50]
+    if own:
+        with open("list.txt", "w") as file:
+            file.writelines(f"{name}: {allowed:.3f}\n" for name, allowed in own.items())
+            file.writelines(f"{name}: keep\n" for name in kept)
+        options += ["--parts", "list.txt"]
+
+    start = time.time()
     command = [program, "simplify", "in.fig", *options]
     report = subprocess.check_output(command, text=True, timeout=seconds)
-    print(size, report.splitlines()[0], f"{time.time() - start:.1f} s")
+    print(size, f"{len(own)} parts:", report.splitlines()[0], f"{time.time() - start:.1f} s")
 
     smaller = player.read("out.fig")
     assert len(smaller[0]) == limit and player.strings(smaller) == player.strings(original)
+    assert set(kept) <= {joint[0] for joint in smaller[0]}
     for _ in range(min(500, size[1] * size[2])):
-        gap = player.gap(original, smaller, rng.randrange(size[1]), rng.randrange(size[2]))
-        assert gap <= tolerance + 0.000501
+        pose, point = rng.randrange(size[1]), rng.randrange(size[2])
+        allowed = own.get(player.source(original, own, point), tolerance)
+        assert player.gap(original, smaller, pose, point) <= allowed + 0.000501
 
 
 if len(sys.argv) == 4:

@@ -1,5 +1,5 @@
 #!/usr/bin/env python3
-"""Makes --out lead to the original while the built program is simplifying, in each of several ways.
+"""Makes --out lead to the original, or to the list of parts, while the built program is simplifying.
 
 A simulated machine can't show this, since computing takes no time there."""
 import os
@@ -28,11 +28,16 @@ def cpu_seconds(process):
     return int(fields[11]) / os.sysconf("SC_CLK_TCK")
 
 
-def check(change, kept_as="in.fig"):
+def check(change, kept_as="in.fig", parts=None):
     os.chdir(tempfile.mkdtemp(dir=top))
     Path("in.fig").write_bytes(original)
     os.mkdir("tour")
     command = [program, "simplify", "in.fig", "-o", "tour/in.fig", "-t", "0"]
+    victim, contents = "the original", original
+    if parts:
+        victim, contents = "the list of parts", parts
+        Path("list.txt").write_bytes(parts)
+        command += ["--parts", "list.txt"]
     run = subprocess.Popen(command, stdout=subprocess.PIPE, stderr=subprocess.PIPE, text=True)
     while cpu_seconds(run) < 0.1:
         assert run.poll() is None, "the run is too quick for this test"
@@ -45,9 +50,9 @@ def check(change, kept_as="in.fig"):
         run.send_signal(signal.SIGCONT)
     printed = run.communicate()
 
-    assert Path(kept_as).read_bytes() == original, f"{change}: the original was overwritten"
+    assert Path(kept_as).read_bytes() == contents, f"{change}: {victim} was overwritten"
     assert run.returncode == 2, change
-    assert printed == ("", "marionette: --out would overwrite the original\n"), (change, printed)
+    assert printed == ("", f"marionette: --out would overwrite {victim}\n"), (change, printed)
 
 
 top = os.getcwd()
@@ -57,3 +62,5 @@ if os.path.exists("/proc/self/stat"):
     check("rmdir tour && ln -s . tour")
     check("mv in.fig tour/in.fig", kept_as="tour/in.fig")
     check("cp in.fig new.fig && mv new.fig in.fig && ln -s ../in.fig tour/in.fig")
+    check("ln -s ../list.txt tour/in.fig", kept_as="list.txt", parts=b": 1\n")
+    check("mv list.txt tour/in.fig", kept_as="tour/in.fig", parts=b": 1\n")

@@ -75,6 +75,15 @@ def gap(original, smaller, pose, point):
     return math.dist(locate(original, pose, point), locate(smaller, pose, point))
 
 
+def source(original, tolerances, point):
+    """Returns the name in `tolerances` that a point takes its tolerance from, or "(the rest)"."""
+    joints = original[0]
+    joint, _ = min(original[2][point][1], key=lambda pair: (-pair[1], pair[0]))
+    while joint != NO_PARENT and joints[joint][0] not in tolerances:
+        joint = joints[joint][1]
+    return "(the rest)" if joint == NO_PARENT else joints[joint][0]
+
+
 def strings(figure):
     return [name for name, _, has_string, _ in figure[0] if has_string]
 
