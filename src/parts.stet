@@ -54,12 +54,19 @@ pub fn Parts.sources(self, original: Figure) -> List<Size> {
 
   var named = Map<Text, Size>()
   for at, line in @lines {
+    // The map has the first line for each name so far.
+    invariant every done in 0..at { named.has(@lines[done].name) }
+    invariant every name, first in named { @lines.find_where(other => other.name == name) == first }
+
     if not named.has(line.name) { named[line.name] = at }
   }
 
   // Parents come first, so one pass is enough.
   var nearest = List<Size>()
-  for joint in original.joints {
+  for at, joint in original.joints {
+    invariant nearest.size == at
+    invariant every done, line in nearest { line == nearest_line(@lines, original.joints, done) }
+
     above = if joint.parent is some(parent) { nearest[parent] } else { @lines.size }
     nearest.push(named.get(joint.name) else above)
   }

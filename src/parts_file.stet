@@ -48,7 +48,17 @@ pub fn decode(list: Str, original: Figure, rest: Tolerance) -> Parts {
     }
   }
 
-  // Nor is one hidden by another for the same name.
+  // None is made up, or hidden by another for the same name.
+  claim if succeeds {
+    every line in result.lines {
+      any text in list.lines() {
+        parse(text) is :tolerance(name, tolerance)
+          and line.name == name
+          and line.tolerance == tolerance
+      }
+    }
+  }
+
   claim if succeeds {
     every later in 0..result.lines.size {
       every earlier in 0..later { result.lines[earlier].name != result.lines[later].name }
@@ -60,6 +70,8 @@ pub fn decode(list: Str, original: Figure, rest: Tolerance) -> Parts {
 
   var lines = List<Line>(), covered = Set<Text>(), kept = Set<Text>()
   for at, text in list.lines() {
+    invariant every line in lines { covered.has(line.name) }
+
     match parse(text) {
       :skipped => {}
       :invalid(problem) => fail bad_line(at, text, problem)
