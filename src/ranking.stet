@@ -134,10 +134,12 @@ fn in_file_order(heirs: [List<Size>], worst: [List<Worst>]) -> List<Candidate> {
         candidate.joint < joint or (at > 0 and candidate.heir <= choices[at - 1])
       }
 
+      // No pair of an earlier joint is missing.
       invariant every done in 0..joint {
         every other in heirs[done] { lists(candidates, done, other) }
       }
 
+      // Nor is an earlier pair of this one.
       invariant every done in 0..at { lists(candidates, joint, choices[done]) }
 
       candidates.push(Candidate {
