@@ -21,16 +21,18 @@ fn Stray.share(self) -> Share {
 // largest share. Those may be from different points.
 data Worst { square: F64 = 0.0, strained: Stray = Stray {} }
 
-fn Worst.include(edit self, stray: Stray) {
-  // Most strays are no further and no tighter, and this saves working out their shares.
-  if stray.square <= @strained.square and stray.tolerance >= @strained.tolerance { return }
+// A stray that's no further and no tighter can't be worse, which saves working out its share.
+fn Worst.covers(self, stray: Stray) -> Bool {
+  stray.square <= @strained.square and stray.tolerance >= @strained.tolerance
+}
 
+fn Worst.include(edit self, stray: Stray) {
   if stray.square > @square { @square = stray.square }
   if not stray.share().is_below(@strained.share()) { @strained = stray }
 }
 
 fn Worst.merge(edit self, other: Worst) {
-  @include(other.strained)
+  if not @covers(other.strained) { @include(other.strained) }
   @square = max(@square, other.square)
 }
 
@@ -175,18 +177,26 @@ fn try_pose(
 ) {
   wanted = playback.placements(original, pose)
   placed = playback.placements(current, pose)
+  var uncovered = List<(Size, Size, Stray)>()
   for index, point in current.points {
     gap = playback.locate(point, placed) - playback.locate(original.points[index], wanted)
     tolerance = tolerances[index]
     for influence in point.influences {
       share = playback.share(influence.weight)
       before = placed[influence.joint].transform_point(point.position)
-      edit row = worst[influence.joint]
+      row = worst[influence.joint]
       for at, heir in heirs[influence.joint] {
         after = placed[heir].transform_point(point.position)
         square = (gap + (after - before) * share).length_squared()
-        row[at].include(Stray { square, tolerance })
+        stray = Stray { square, tolerance }
+        if not row[at].covers(stray) { uncovered.push((influence.joint, at, stray)) }
       }
+    }
+
+    // These are few, but including them in the loop above makes a whole run 7% slower.
+    if not uncovered.is_empty() {
+      for (joint, at, stray) in uncovered { worst[joint][at].include(stray) }
+      uncovered.clear()
     }
   }
 }
