@@ -38,8 +38,8 @@ None.
 - A removal's share is the largest, over the removed joint's points, of the point's distance from
   the original divided by its tolerance. A distance of 0, or having no points, is a share of 0. Any
   other distance against a tolerance of 0 is above all numbers, and such shares tie.
-- Each step takes the smallest share that isn't rejected, and shares are compared exactly. Ties go to
-  the smaller cost in mm, then to a removal that gives its weights to a parent, and then by the
+- Each step takes the smallest share that isn't rejected, and shares are compared exactly. Ties go
+  to the smaller cost in mm, then to a removal that gives its weights to a parent, and then by the
   file's order.
 - The search is greedy. It never takes a removal back, so it can miss a figure that fits.
 - A removal is also rejected if a folded shift would be outside the format's range.
@@ -72,7 +72,7 @@ None.
 
 **Files**
 - A figure with no poses or no points is refused, since every removal would look harmless.
-- An existing output file is replaced, unless it's the input, the list of parts or a link to either,
-  which exits with 2. The figure is saved before the report is printed.
+- An existing output file is replaced, unless it's the input, the list of parts or a link to
+  either, which exits with 2. The figure is saved before the report is printed.
 - `simplify` refuses an `--out` that's the file or pipe that its report goes to, as `/dev/stdout` is.
   A terminal or `/dev/null` may take both.

@@ -31,10 +31,37 @@ Build it with `stet build -o marionette`, and try it on the sample:
 - `--joints` is the player's limit, and removal stops there. Without it, removal goes on until the
   tolerance allows no more. A `rejected` table then says what each further removal would cost.
 - The cost of a removal is how far the removed joint's points end up from the original, at worst.
-  Each step takes the cheapest. That's a greedy search, so a smaller figure may exist.
+  Without `--parts`, each step takes the cheapest. That's a greedy search, so a smaller figure may
+  exist.
 - The exit code is 1 if the limit wasn't met and so nothing was written, 2 for a bad option or
   input, and 3 if the figure or the report couldn't be written. A missed limit is 1 even if its
   report is lost too.
+
+To say what the audience watches, give `--parts` a list. A number is the tolerance for that joint
+and all that hangs below it, in place of `--tolerance`, and `keep` means that it's never removed.
+
+    $ cat face.txt
+    # The face must read from the stalls.
+    head: 3
+    jaw: keep
+    cap: 40
+    $ ./marionette simplify kasparek.fig -o touring.fig -t 15 -j 12 --parts face.txt
+    Removed 12 of 24 joints, which leaves 12.
+
+    removed        weights to       mm  used
+    ...
+    bell           head         15.799   40%
+    right elbow    right wrist  13.744   92%
+
+    part        allowed      mm
+    head          3.000   1.113
+    cap          40.000  15.799
+    (the rest)   15.000  13.744
+    ...
+
+`used` is a removal's share: the most that any of the joint's points uses of its own tolerance. Each
+step takes the smallest share, so loose parts are spent before tight ones. NOTES.md has the exact
+rules.
 
 Time grows with joints removed × poses × (points + joints), where a point counts once for each heir
 of each joint that it follows. On four cores, taking 50 joints from a figure with 200 poses and
@@ -44,31 +71,39 @@ all of 8,000 joints takes 19 s, even with one pose and one point.
 ## What's proved
 The proofs cover which joints, poses and points are used, and what's done with the measurements.
 They stop at the geometry, which is only tested: turning a joint, folding two motions into one,
-averaging a point's places, and working out a removal's cost. They don't say that a run finishes.
+averaging a point's places, and working out a removal's cost and share. They don't say that a run
+finishes.
 
 **Every figure that's read or made**
 - Each point's weights add up to 10,000, on joints that exist.
 - The joints form one tree, and parents precede their children.
 
+**The list of parts**
+- A list that's accepted has no malformed line, and every `keep` and tolerance in it is used. No
+  tolerance line is made up, and no name has two. Making sense of a single line is only tested.
+- A point's tolerance is that of the nearest line at or above its part in the original, or else
+  `--tolerance`. Its part is the joint with most of its weight, and the first in a tie.
+
 **Each removal**
-- The joint has no string, and its heir is its parent or one of its children.
+- The joint has no string and isn't kept, and its heir is its parent or one of its children.
 - The heir gains just the removed joint's weight. Every other weight, and each point's position at
   rest, is unchanged.
 - In each pose, the removed joint's motion is folded into each of its children's. Every other
   motion is unchanged.
-- It's the cheapest that isn't rejected, with ties settled as NOTES.md says. Every allowed removal
-  is considered, and one is only rejected if its cost is over the tolerance, if a fold is refused,
-  or if some point is measured past the tolerance.
+- It has the smallest share that isn't rejected, compared exactly, with ties settled as NOTES.md
+  says. Every allowed removal is considered, and one is only rejected if its share is over 100%, if
+  a fold is refused, or if some point is measured past its own tolerance.
 
 **The figure that `simplify` saves**
 - It comes from the input by such removals alone. They stop only at `--joints`, or when every one
   that's left is rejected. They never go below `--joints`, and nothing is saved that's above it.
-- It has every joint with a string. Its joints keep their order, names and pivots, and each hangs
-  from its nearest remaining ancestor. That holds even if names are repeated.
+- It has every joint with a string, and every kept joint. Its joints keep their order, names,
+  strings and pivots, and each hangs from its nearest remaining ancestor. That holds even if names
+  are repeated.
 - It has every pose and every point, in their order.
 - It's either the original, or each of its points was measured against the same point of the
-  original, in every pose, and is within the tolerance, to the nearest 0.001 mm. This holds because
-  each removal is checked as the program runs.
+  original, in every pose, and is within its own tolerance, to the nearest 0.001 mm. This holds
+  because each removal is checked as the program runs.
 
 **The report**
 - When `simplify` succeeds, all that it has printed is the report on the figure that it saved, and
@@ -77,12 +112,15 @@ averaging a point's places, and working out a removal's cost. They don't say tha
   in any pose differs by more than the first row says, or at all if there are no rows.
 - The rows are worst first, and each is another part of the body. A point that differs is only left
   out for a row of its own part, or five rows, that are at least as bad.
+- With `--parts`, it has the table of parts, with a row for each tolerance line and one for the
+  rest. No point that takes its tolerance from a row differs by more than the row says, in any pose,
+  and one of them differs by just that much, unless it says 0.
 
 **Files**
 - A run changes at most one file, the one that `--out` names, by one all-or-nothing save. `show`
   changes none. A device, such as `/dev/stdout`, is written directly, so it may get only a part.
-- `simplify` only saves after finding that the output isn't the input's file, and it looks again
-  once it has simplified. That doesn't cover a link that's made during the save itself.
+- `simplify` only saves after finding that the output isn't the input's file or the list's, and it
+  looks again once it has simplified. That doesn't cover a link that's made during the save itself.
 - It also finds that the output isn't where the report is printed, or else is a device.
 
 **Exit codes**
@@ -91,7 +129,7 @@ averaging a point's places, and working out a removal's cost. They don't say tha
 - If more joints remain than `--joints` allows, the code is 1, even if the report can't be printed.
 
 ## What's checked on every run
-- Each removal is within the tolerance, by replaying every pose.
+- Each removal leaves every point within its own tolerance, by replaying every pose.
 - The bytes that are saved read back as the figure that was measured. It's proved that no save
   skips this check.
 
@@ -99,10 +137,12 @@ averaging a point's places, and working out a removal's cost. They don't say tha
 - Playing poses and measuring distances, against two independent players, one of them in Python.
 - That folding leaves the other joints moving as they did, and is only refused if a shift would be
   out of range.
-- That each removal's cost is what it really does to the joint's points, in the worst pose.
+- That each removal's cost and share are what it really does to the joint's points, at worst.
 - Which rows the `rejected` table has, and how the rest of the report is worded and laid out.
-- That a good command is accepted, and which failures exit with 2 and which with 3.
+- How a line of the list is read, which line is reported as bad, and what a missed limit is blamed
+  on.
+- That a good command or list is accepted, and which failures exit with 2 and which with 3.
 - The file's layout and limits, and refusing damaged files.
-- That a symbolic or hard link to the input is recognized as the input, and so is the input itself
-  if it's moved to `--out` during the run.
+- That a symbolic or hard link to the input or the list is recognized as that file, and so is the
+  file itself if it's moved to `--out` during the run.
 - That a kill, a power loss or a second run leaves the old output or the new one, and never a part.
