@@ -1,7 +1,9 @@
 # Notes
 
 ## Open questions
-None.
+- May `--weights` take a point past its tolerance? The ticket trims every point that's over the
+  limit and doesn't mention tolerances, but rule 1 forbids writing such a figure. For now both
+  limits hold, so the run fails, as "Trimming" below says.
 
 ## Rules that must always hold
 1. No point of the smaller figure strays past its own tolerance, to the nearest 0.001 mm, in any
@@ -14,12 +16,14 @@ None.
    figure's true worst distances.
 7. Neither the original nor the list of parts is ever overwritten, and the output is never left half
    written.
+8. No point of the written figure follows more joints than `--weights` allows.
+9. A trimmed point keeps its heaviest joints, and never gains one.
 
 ## Other rules
 **Tolerances**
 - A tolerance is the furthest that a point may be from where the *original* figure has it. So it
-  covers all removals together, and small errors can't pile up past it. Exactly reaching it is
-  allowed.
+  covers all removals and trimming together, and small errors can't pile up past it. Exactly
+  reaching it is allowed.
 - Distances are rounded to 0.001 mm before they're compared. So a point may pass its tolerance by up
   to 0.0005 mm, and a tolerance of 0 isn't strictly lossless.
 - A tolerance line covers its joint and all that hangs below it in the original. The nearest one
@@ -46,6 +50,16 @@ None.
 - The joints that remain keep their order, names and pivots, and are numbered afresh. Poses and
   points keep their numbers. Names needn't be unique.
 
+**Trimming**
+- `--weights N` takes the same numbers as `--joints`. It has no say in which joints are removed.
+- After the last removal, a point that follows more than N joints keeps the N on which it then has
+  the most weight, and the first in the file in a tie. No joint is removed for being left unused.
+- The 10,000 is shared among those N in proportion to their weights. Each share is rounded down, and
+  the units left over go to those that lost most by that, or to the first in the file in a tie.
+- If trimming takes any point past its own tolerance, nothing is written and the exit code is 1. The
+  report is on the trimmed figure, so it shows what tolerance that would need.
+- If `--joints` is missed, nothing is trimmed, and the run is as it would be without `--weights`.
+
 **The list of parts**
 - It's UTF-8 text, with lines of `NAME: MM` or `NAME: keep`, in any order. Windows line ends and a
   byte-order mark are fine. MM is written as for `--tolerance`.
@@ -61,6 +75,8 @@ None.
 **The report**
 - It gives neither joints' numbers nor the reason for a rejection. So a removal whose folded shift
   is out of range may be listed as rejected with a cost that's under the tolerance.
+- With `--weights`, its second line says how many points were trimmed, even if none were. The table
+  of parts and the differences then describe the trimmed figure, and `removed` and `rejected` don't.
 - The `rejected` table lists each joint once, with its best heir, in the order that removals are
   tried. It never lists a kept joint.
 - With `--parts`, even an empty list, `removed` and `rejected` end with `used`: the share as a whole
