@@ -1,6 +1,7 @@
 // An animated figure. Only this module can make or change one, so every figure keeps these rules.
 part proofs/figure
 
+import decimal
 import ./motion { Motion, Vector }
 
 pub const total_weight = 10_000
@@ -9,6 +10,7 @@ pub const max_joints = 65_535
 pub type Name = Text where it.size <= 255
 pub type Position = Vector where motion.is_in_range(it)
 pub type Weight = Int where 1 <= it <= total_weight
+pub type JointLimit = Int where it >= 1
 
 // Joints are known by their places in the figure's list. Positions are those of the figure at rest.
 pub data Joint { name: Name, parent: Size?, has_string: Bool, pivot: Position }
@@ -337,4 +339,27 @@ fn Point.without(self, removed: Size, heir: Size) -> Point {
   }
 
   Point { position: @position, influences: renumbered }
+}
+
+// Returns the figure with no point following more than `limit` joints.
+pub fn Figure.trimmed(self, limit: JointLimit) -> Figure {
+  Figure { joints: @joints, poses: @poses, points: @points.map(point => point.trimmed(limit)) }
+}
+
+fn Point.trimmed(self, limit: JointLimit) -> Point {
+  if @influences.size <= limit { return self }
+
+  kept = heaviest(@influences, limit)
+  weights = decimal.split_by_weights(total_weight, kept.map(influence => influence.weight))
+    else panic("at least one weight is kept")
+  influences = List.filled_by(kept.size, at => Influence { ..kept[at], weight: weights[at] })
+  Point { position: @position, influences }
+}
+
+// Returns the `count` heaviest influences, in the file's order.
+fn heaviest(influences: [Influence], count: Size) -> List<Influence> {
+  var kept = influences.sorted_by(influence => (-influence.weight, influence.joint))
+  kept.truncate(count)
+  kept.sort_by(influence => influence.joint)
+  kept
 }

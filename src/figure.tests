@@ -1,5 +1,5 @@
 import vectors { vec3 }
-import ./builders { Recipe, arm, joint, point, pose }
+import ./builders { Few, Recipe, arm, joint, point, pose }
 import ./model
 
 fn refusal(build: fn() fails Invalid) -> Text {
@@ -114,4 +114,55 @@ test "a removal whose folded motion wouldn't fit the format is refused" {
     [point(0.0, [(1, 10_000)])],
   )
   expect huge.without(0, 1) is none
+}
+
+fn trimmed_weights(weights: [(Int, Int)], limit: JointLimit) -> List<(Int, Int)> {
+  point(0.0, weights).trimmed(limit).influences.map(kept => (Int(kept.joint), Int(kept.weight)))
+}
+
+test "a trimmed point shares its weight among its heaviest joints, in proportion" {
+  expect trimmed_weights([(0, 5_000), (1, 3_000), (2, 2_000)], 2) == [(0, 6_250), (1, 3_750)]
+  expect trimmed_weights([(1, 3_000), (4, 2_000), (7, 5_000)], 2) == [(1, 3_750), (7, 6_250)]
+  expect trimmed_weights([(1, 3_000), (4, 2_000), (7, 5_000)], 1) == [(7, 10_000)]
+  expect trimmed_weights([(0, 1), (1, 1), (2, 9_998)], 2) == [(0, 1), (2, 9_999)]
+}
+
+test "of joints with the same weight, the first in the file stays" {
+  expect trimmed_weights([(2, 5_000), (3, 5_000)], 1) == [(2, 10_000)]
+  expect trimmed_weights([(0, 2_000), (1, 2_000), (2, 6_000)], 2) == [(0, 2_500), (2, 7_500)]
+}
+
+test "what rounding leaves over goes to the joint that lost most, or the first of those" {
+  expect trimmed_weights([(0, 3_000), (1, 6_000), (2, 1_000)], 2) == [(0, 3_333), (1, 6_667)]
+  expect trimmed_weights([(0, 3_000), (1, 4_000), (2, 3_000)], 2) == [(0, 4_286), (1, 5_714)]
+  expect trimmed_weights([(0, 2_500), (1, 2_500), (2, 2_500), (3, 2_500)], 3)
+    == [(0, 3_334), (1, 3_333), (2, 3_333)]
+}
+
+test "a point may follow as many joints as it has units of weight" {
+  thin = List.filled_by(10_000, at => (Int(at), 1))
+  expect trimmed_weights(thin, 9_999) == [(0, 2)] + thin[1..9_999]
+  expect trimmed_weights(thin, each(10_000, Int.max_value())) == thin
+}
+
+test "trimming leaves other points alone, and keeps a joint that nothing follows any more" {
+  expect arm().trimmed(2) == arm()
+
+  hinge = Figure.new(arm().joints, arm().poses, arm().points[..3])
+  expect hinge.trimmed(1) == Figure.new(hinge.joints, hinge.poses, [
+    point(50.0, [(0, 10_000)]),
+    point(110.0, [(1, 10_000)]),
+    point(190.0, [(1, 10_000)]),
+  ])
+}
+
+test "trimming gives the plain model's weights" (sizes: [Few; 7], count: Few, limit: Few) {
+  // The weights are multiples of one unit, so that ties are common. The last joint has what's left.
+  unit = 9_999 / sizes[..count].sum()
+  var weights = List.filled_by(count, at => (Int(at), sizes[at] * unit))
+  weights.push((count, 10_000 - sizes[..count].sum() * unit))
+  before = point(3.0, weights)
+  after = before.trimmed(limit)
+  expect after.position == before.position
+  expect List.filled_by(8, at => after.weight_on(at)) == model.trimmed_weights(before, 8, limit)
 }

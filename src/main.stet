@@ -3,13 +3,13 @@ import cli
 import io
 import system
 import ./compare
-import ./figure { Figure, Invalid }
+import ./figure { Figure, Invalid, JointLimit }
 import ./figure_file
 import ./parts { Parts, Tolerance }
 import ./parts_file
 import ./report
 import ./sample
-import ./simplifier { JointLimit }
+import ./simplifier
 
 // Removes joints from an animated figure, and measures how much its performance changes.
 data Options { command: Command }

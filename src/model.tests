@@ -1,6 +1,6 @@
 // A slow, plain player, written from FORMAT.md. It calls none of the program's geometry.
 import vectors { vec3 }
-import ./figure { Figure }
+import ./figure { Figure, Point }
 import ./motion { Rotation, Vector }
 import ./parts { Parts, Tolerance }
 import ./shares { Share }
@@ -101,4 +101,34 @@ pub fn largest_excess(original: Figure, simplified: Figure, demands: Parts) -> F
 // The tests' lengths are small enough for floats to order their shares exactly.
 pub fn fraction(share: Share) -> F64 {
   if share.distance == 0 { 0.0 } else { F64(share.distance.units) / F64(share.tolerance.units) }
+}
+
+// Returns the weight that a trimmed point has on each of a figure's joints.
+pub fn trimmed_weights(point: Point, joint_count: Int, limit: Int) -> List<Int> {
+  var left = List.filled_by(joint_count, joint => point.weight_on(joint))
+  var kept = List.filled(joint_count, 0)
+  for _ in 0..min(limit, point.influences.size) {
+    joint = first_largest(left)
+    kept[joint] = replace(edit left[joint], 0)
+  }
+
+  whole = kept.sum()
+  var weights = kept.map(weight => weight * 10_000 / whole)
+  var lost = kept.map(weight => weight * 10_000 % whole)
+  while weights.sum() < 10_000 {
+    joint = first_largest(lost)
+    weights[joint] += 1
+    lost[joint] = 0
+  }
+
+  weights
+}
+
+fn first_largest(numbers: [Int]) -> Int {
+  var best = 0
+  for at, number in numbers {
+    if number > numbers[best] { best = at }
+  }
+
+  best
 }

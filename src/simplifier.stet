@@ -1,12 +1,10 @@
 // Removes joints one at a time, always taking the removal that uses least of its tolerances.
 import ./compare { Distance }
-import ./figure { Figure, Name }
+import ./figure { Figure, JointLimit, Name }
 import ./lineage
 import ./parts { Parts, Tolerance }
 import ./ranking { Candidate }
 import ./shares { Share }
-
-pub type JointLimit = Int where it >= 1
 
 pub data Removal { joint: Name, heir: Name, distance: Distance, share: Share }
 
