@@ -26,25 +26,21 @@ pub fn overview(figure: Figure) -> Text {
 
 fn sizes(figure: Figure) -> Text {
   poses = figure.poses.size.with_noun("pose", "poses")
-  points = figure.points.size.with_noun("point", "points")
-  "{joint_count(figure.joints.size)}, {poses}, {points}"
+  "{joint_count(figure.joints.size)}, {poses}, {point_count(figure.points.size)}"
 }
 
 fn joint_count(count: Int) -> Text { count.with_noun("joint", "joints") }
 
-// Says what was removed, what the tolerance saved, and where the result differs most.
+fn point_count(count: Int) -> Text { count.with_noun("point", "points") }
+
+// Says what was removed and trimmed, what the tolerance saved, and where the result differs most.
 pub fn simplification(original: Figure, outcome: Outcome, demands: Parts) -> Text {
   claim result.ends_with(difference_table(original, worst_parts(original, outcome.figure)))
   claim if demands.is_listed {
     result.contains(part_table(demands, worst_of_lines(original, outcome.figure, demands)))
   }
 
-  removed = outcome.removed.size.with_commas()
-  remaining = outcome.figure.joints.size.with_commas()
-  var sections: List<Text> = [
-    "Removed {removed} of {joint_count(original.joints.size)}, which leaves {remaining}.\n",
-  ]
-
+  var sections: List<Text> = [headline(original, outcome)]
   if not outcome.removed.is_empty() {
     sections.push(removal_table("removed", outcome.removed, demands))
   }
@@ -59,6 +55,14 @@ pub fn simplification(original: Figure, outcome: Outcome, demands: Parts) -> Tex
 
   sections.push(difference_table(original, worst_parts(original, outcome.figure)))
   sections.join("\n")
+}
+
+fn headline(original: Figure, outcome: Outcome) -> Text {
+  removed = outcome.removed.size.with_commas()
+  remaining = outcome.figure.joints.size.with_commas()
+  first = "Removed {removed} of {joint_count(original.joints.size)}, which leaves {remaining}.\n"
+  trimmed = outcome.trimmed else return first
+  first + "Trimmed {trimmed.with_commas()} of {point_count(original.points.size)}.\n"
 }
 
 // Explains why the joint limit wasn't met.

@@ -116,3 +116,37 @@ test "by the plain player, each line has the worst distance of its own points" (
     expect (F64(distance) - expected[line]).abs() <= 0.000501
   }
 }
+
+test "after trimming, it counts the points, and gives the trimmed figure's distances" {
+  demands = Parts { lines: [Line { name: "elbow", tolerance: 20 }], rest: 1, is_listed: true }
+  outcome = simplifier.simplify(arm(), demands, 1).trimmed_to(1)
+  expect simplification(arm(), outcome, demands) == """
+    Removed 1 of 3 joints, which leaves 2.
+    Trimmed 1 of 4 points.
+
+    removed  weights to     mm  used
+    elbow    wrist       0.000    0%
+
+    rejected  weights to      mm   used
+    shoulder  wrist       70.711  7072%
+
+    part        allowed     mm
+    elbow        20.000  3.536
+    (the rest)    1.000  0.000
+
+    differs most at  point  pose       mm
+    elbow                1  1 wave  3.536
+
+    """
+}
+
+test "the count of trimmed points may be 0, of one point, or in the thousands" {
+  (count, limit, line) = each(
+    (1, 2, "Trimmed 0 of 1 point."),
+    (1, 1, "Trimmed 1 of 1 point."),
+    (1_200, 1, "Trimmed 1,200 of 1,200 points."),
+  )
+  original = Figure.new(arm().joints, arm().poses, List.filled(count, arm().points[1]))
+  outcome = simplifier.simplify(original, parts.uniform(0), 3).trimmed_to(limit)
+  expect headline(original, outcome) == "Removed 0 of 3 joints, which leaves 3.\n{line}\n"
+}

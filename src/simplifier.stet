@@ -1,4 +1,5 @@
-// Removes joints one at a time, always taking the removal that uses least of its tolerances.
+// Removes joints one at a time, always taking the removal that uses least of its tolerances, and
+// then trims the points that follow too many.
 import ./compare { Distance }
 import ./figure { Figure, JointLimit, Name }
 import ./lineage
@@ -14,7 +15,8 @@ pub data Outcome {
   figure: Figure,
   removed: List<Removal>,
   rejected: List<Removal>,
-  steps: ProofOnly<List<Step>> = proof_only([]),   // what each of `removed` did
+  trimmed: Size? = none,  // how many points were trimmed, if there was a limit to trim them to
+  steps: ProofOnly<List<Step>> = proof_only([]),  // what each of `removed` did
   origins: ProofOnly<List<Int>> = proof_only([]),  // each remaining joint's number in the original
 }
 
@@ -145,6 +147,13 @@ pub fn simplify(original: Figure, demands: Parts, limit: JointLimit) -> Outcome 
     steps: proof_only(steps),
     origins: proof_only(origins),
   }
+}
+
+// Trims the figure that the removals left. That may take a point past its tolerance.
+pub fn Outcome.trimmed_to(take self, limit: JointLimit?) -> Outcome {
+  most = limit else return self
+  count = @figure.points.count(point => point.influences.size > most)
+  Outcome { ..self, figure: @figure.trimmed(most), trimmed: count }
 }
 
 // The ranking only proposes. What decides is playing every pose of the figure that would be

@@ -215,3 +215,19 @@ test "keeping a name keeps every joint that has it" {
   expect simplify(twins, Parts { rest: 0, kept: Set.of(["x"]) }, 1).figure.joints
     == [joint("x", none, 1.0), joint("x", 0, 3.0)]
 }
+
+test "a point is trimmed by the weights that it has after the removals" {
+  // The ankle and the toe each have less than the knee, but together they have more.
+  leg = Figure.new(
+    [joint("knee", none, 0.0, true), joint("ankle", 0, 0.0, true), joint("toe", 1)],
+    [pose("", [still, still, still])],
+    [point(0.0, [(0, 4_000), (1, 3_000), (2, 3_000)]), point(0.0, [(1, 5_000), (2, 5_000)])],
+  )
+  outcome = simplify(leg, uniform(0), 1)
+  rigid = outcome.trimmed_to(1)
+  expect rigid.figure.points == [point(0.0, [(1, 10_000)]), point(0.0, [(1, 10_000)])]
+  expect rigid.trimmed == 1 and rigid.removed == outcome.removed
+
+  expect outcome.trimmed_to(2).trimmed == 0 and outcome.trimmed_to(none).trimmed is none
+  expect outcome.trimmed_to(each(2, none)).figure == outcome.figure
+}
