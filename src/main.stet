@@ -23,6 +23,7 @@ data Simplify {
   out: cli.File,         // where to write the smaller figure
   tolerance: Tolerance,  // how many millimeters a point may stray in any pose
   joints: JointLimit?,   // stop at N joints, and fail if more have to stay
+  weights: JointLimit?,  // trim each point to N joints, and fail if that passes its tolerance
   parts: cli.File?,      // a file with lines of `NAME: MM` or `NAME: keep`, for parts that differ
 }
 
@@ -36,6 +37,7 @@ Simplify is cli.Cli {
   out as "-o --out",
   tolerance as "-t --tolerance MM",
   joints as "-j --joints N",
+  weights as "--weights N",
   parts as "--parts LIST"
 }
 
@@ -184,6 +186,12 @@ fn print(text: Str) {
   }
 }
 
+// Prints the report on a figure that won't be written. If that's lost, the limit is still to blame.
+fn report_missed_limit(summary: Str, take why: Text) -> Failure {
+  print(summary) catch e { why.add("; {e.message}") }
+  Failure { trouble: :too_many_joints, message: why }
+}
+
 fn simplify_file(path: Path, options: Simplify) {
   claim before save(_, saved) {
     last load returned original
@@ -223,7 +231,8 @@ fn simplify_file(path: Path, options: Simplify) {
     }
   }
 
-  // What's saved is the outcome for the input and these options, so simplify's claims hold of it.
+  // What's saved is the outcome for the input and these options, so the simplifier's claims hold of
+  // it.
   claim before load(input) { identical(input, path) }
   claim before load_parts(given, named) {
     identical(given, options) and last load returned original and identical(named, original)
@@ -233,7 +242,11 @@ fn simplify_file(path: Path, options: Simplify) {
     identical(out, options.out.path())
       and last load returned original
       and last load_parts returned demands
-      and identical(saved, simplifier.simplify(original, demands, options.joints else 1).figure)
+      and identical(
+        saved,
+        simplifier.simplify(original, demands, options.joints else 1)
+          .trimmed_to(options.weights).figure,
+      )
   }
 
   // The report is about the figure that was saved, and it's all that's printed.
@@ -243,8 +256,9 @@ fn simplify_file(path: Path, options: Simplify) {
       and last load_parts returned demands
       and last simplifier.simplify returned outcome
       and last save(_, saved) returned _
-      and identical(saved, outcome.figure)
-      and io.printed() == report.simplification(original, outcome, demands).bytes
+      and identical(saved, outcome.trimmed_to(options.weights).figure)
+      and io.printed()
+        == report.simplification(original, outcome.trimmed_to(options.weights), demands).bytes
   }
 
   // A figure that's over the limit is always reported as that, whatever else goes wrong.
@@ -263,16 +277,23 @@ fn simplify_file(path: Path, options: Simplify) {
   check_list_is_spared(out, options.parts, list_as_read)
 
   outcome = simplifier.simplify(original, demands, options.joints else 1)
-  summary = report.simplification(original, outcome, demands)
   if options.joints is some(limit) and outcome.figure.joints.size > limit {
-    var message = report.shortfall(outcome, demands, limit)
-    print(summary) catch e { message.add("; {e.message}") }
-    fail Failure { trouble: :too_many_joints, message }
+    fail report_missed_limit(
+      report.simplification(original, outcome, demands),
+      report.shortfall(outcome, demands, limit),
+    )
+  }
+
+  trimmed = outcome.trimmed_to(options.weights)
+  summary = report.simplification(original, trimmed, demands)
+  if options.weights is some(limit)
+      and not compare.is_within(original, trimmed.figure, demands.tolerances(original)) {
+    fail report_missed_limit(summary, report.trimming_shortfall(limit))
   }
 
   check_output(out, path, as_read)
   check_list_is_spared(out, options.parts, list_as_read)
-  save(out, outcome.figure)
+  save(out, trimmed.figure)
   print(summary)
 }
 

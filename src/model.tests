@@ -1,6 +1,6 @@
 // A slow, plain player, written from FORMAT.md. It calls none of the program's geometry.
 import vectors { vec3 }
-import ./figure { Figure, Point }
+import ./figure { Figure, Influence, Point }
 import ./motion { Rotation, Vector }
 import ./parts { Parts, Tolerance }
 import ./shares { Share }
@@ -101,6 +101,17 @@ pub fn largest_excess(original: Figure, simplified: Figure, demands: Parts) -> F
 // The tests' lengths are small enough for floats to order their shares exactly.
 pub fn fraction(share: Share) -> F64 {
   if share.distance == 0 { 0.0 } else { F64(share.distance.units) / F64(share.tolerance.units) }
+}
+
+pub fn trimmed(figure: Figure, limit: Int) -> Figure {
+  Figure.new(figure.joints, figure.poses, figure.points.map(point => {
+    var influences = List<Influence>()
+    for joint, weight in trimmed_weights(point, figure.joints.size, limit) {
+      if weight > 0 { influences.push(Influence { joint, weight }) }
+    }
+
+    Point.new(point.position, influences)
+  }))
 }
 
 // Returns the weight that a trimmed point has on each of a figure's joints.

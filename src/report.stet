@@ -80,6 +80,11 @@ pub fn shortfall(outcome: Outcome, demands: Parts, limit: Int) -> Text {
   "nothing was written: {outcome.figure.joints.size} joints remain, over the limit of {limit}, as {reason}"
 }
 
+// Explains why the limit on a point's joints wasn't met.
+pub fn trimming_shortfall(limit: Int) -> Text {
+  "nothing was written: trimming to --weights {limit} takes a point past its tolerance"
+}
+
 fn removal_table(heading: Str, removals: [Removal], demands: Parts) -> Text {
   var rows: List<List<Text>> = [[heading, "weights to", "mm", "used"]]
   for removal in removals {
