@@ -2,6 +2,7 @@
 """Runs a large figure through the built program, and one with as many joints as the format holds.
 
 Each is run again with a list that gives every joint but the root a tolerance of its own.
+Two more are trimmed, one of them with as many joints to a point as the format holds.
 To try another size: large.py JOINTS POSES POINTS"""
 import math
 import os
@@ -73,6 +74,28 @@ def simplify(original, size, tolerance, limit, seconds, own):
         assert player.gap(original, smaller, pose, point) <= allowed + 0.000501
 
 
+def check_trimming(original, limit):
+    joints, poses, points = original
+    player.write("in.fig", *original)
+    options = ["-o", "out.fig", "-t", "10000", "-j", str(len(joints)), "--weights", str(limit)]
+    start = time.time()
+    command = [program, "simplify", "in.fig", *options]
+    report = subprocess.check_output(command, text=True, timeout=60)
+    print(f"--weights {limit}:", report.splitlines()[1], f"{time.time() - start:.1f} s")
+
+    assert report.splitlines()[1] == f"Trimmed {len(points):,} of {len(points):,} points."
+    expected = [(position, player.trimmed(weights, limit)) for position, weights in points]
+    player.write("expected.fig", joints, poses, expected)
+    assert player.read("out.fig") == player.read("expected.fig")
+
+
+def spread(joint_count, count):
+    """Returns a point that follows `count` joints, by uneven weights."""
+    cuts = [0, *sorted(rng.sample(range(1, 10_000), count - 1)), 10_000]
+    joints = sorted(rng.sample(range(joint_count), count))
+    return vector(200), [(joint, cuts[i + 1] - cuts[i]) for i, joint in enumerate(joints)]
+
+
 if len(sys.argv) == 4:
     size = [int(argument) for argument in sys.argv[1:]]
     check(size, 1000, size[0] // 5)
@@ -80,3 +103,7 @@ else:
     check((80, 200, 10_000), 100, 30)
     # This takes a few seconds, but many minutes if each removal compares every pair of joints.
     check((65_535, 2, 3), 0, 65_435, seconds=60)
+    check_trimming(make(80, 200, 10_000), 3)
+    joints, poses, _ = make(12_000, 2, 0)
+    points = [spread(12_000, count) for count in [5_001, 7_000, 10_000] * 10]
+    check_trimming((joints, poses, points), 5_000)

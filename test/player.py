@@ -84,6 +84,17 @@ def source(original, tolerances, point):
     return "(the rest)" if joint == NO_PARENT else joints[joint][0]
 
 
+def trimmed(weights, limit):
+    """Returns a point's [(joint, weight)] once it's trimmed, as NOTES.md says."""
+    kept = dict(sorted(weights, key=lambda pair: (-pair[1], pair[0]))[:limit])
+    whole = sum(kept.values())
+    shares = {joint: weight * 10000 // whole for joint, weight in kept.items()}
+    by_loss = sorted(kept, key=lambda joint: (-(kept[joint] * 10000 % whole), joint))
+    for joint in by_loss[:10000 - sum(shares.values())]:
+        shares[joint] += 1
+    return sorted(shares.items())
+
+
 def strings(figure):
     return [name for name, _, has_string, _ in figure[0] if has_string]
 

@@ -67,6 +67,11 @@ for lose in unread closed full; do
   expect_text err 'the report is incomplete'
   [ ! -e $lose.fig ]
 
+  expect_exit 1 $lose "$PROGRAM" simplify original.fig -t 5 --weights 1 -o $lose.fig
+  expect_text err 'nothing was written: trimming to --weights 1'
+  expect_text err 'the report is incomplete'
+  [ ! -e $lose.fig ]
+
   expect_exit 3 $lose "$PROGRAM" simplify original.fig -t 5 -j 16 -o $lose.fig
   expect_text err 'the report is incomplete'
   expect_exit 0 "$PROGRAM" show $lose.fig
