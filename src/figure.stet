@@ -341,23 +341,81 @@ fn Point.without(self, removed: Size, heir: Size) -> Point {
   Point { position: @position, influences: renumbered }
 }
 
+spec fn Point.follows(self, joint: Int) -> Bool {
+  any influence in @influences { influence.joint == joint }
+}
+
+spec fn outweighs(a: Influence, b: Influence) -> Bool {
+  a.weight > b.weight or (a.weight == b.weight and a.joint < b.joint)
+}
+
+// The point gains no joint, and each that it keeps outweighs each that it loses.
+spec fn keeps_heaviest(before: Point, after: Point) -> Bool {
+  every kept in after.influences { before.follows(kept.joint) }
+    and every kept in before.influences {
+      every lost in before.influences {
+        if after.follows(kept.joint) and not after.follows(lost.joint) { outweighs(kept, lost) }
+      }
+    }
+}
+
+// Each weight is less than 1 away from its exact proportion of the total.
+spec fn keeps_proportions(before: Point, after: Point) -> Bool {
+  whole = after.influences.sum(kept => weight_in(before.influences, kept.joint))
+  every kept in after.influences {
+    exact = weight_in(before.influences, kept.joint) * total_weight
+    (kept.weight - 1) * whole < exact < (kept.weight + 1) * whole
+  }
+}
+
+spec fn trims_point(before: Point, after: Point, limit: Int) -> Bool {
+  if before.influences.size <= limit { return identical(after, before) }
+
+  identical(after.position, before.position)
+    and after.influences.size == limit
+    and keeps_heaviest(before, after)
+    and keeps_proportions(before, after)
+}
+
+// Says all that trimming does to a figure.
+pub spec fn is_trim(before: Figure, after: Figure, limit: Int) -> Bool {
+  identical(after.joints, before.joints)
+    and identical(after.poses, before.poses)
+    and after.points.size == before.points.size
+    and every at, point in before.points { trims_point(point, after.points[at], limit) }
+}
+
 // Returns the figure with no point following more than `limit` joints.
 pub fn Figure.trimmed(self, limit: JointLimit) -> Figure {
+  claim is_trim(self, result, limit)
+  claim every point in result.points { point.influences.size <= limit }
+
   Figure { joints: @joints, poses: @poses, points: @points.map(point => point.trimmed(limit)) }
 }
 
 fn Point.trimmed(self, limit: JointLimit) -> Point {
+  claim trims_point(self, result, limit)
+
   if @influences.size <= limit { return self }
 
   kept = heaviest(@influences, limit)
   weights = decimal.split_by_weights(total_weight, kept.map(influence => influence.weight))
     else panic("at least one weight is kept")
   influences = List.filled_by(kept.size, at => Influence { ..kept[at], weight: weights[at] })
+  proof same_weights(@influences, kept, influences)
   Point { position: @position, influences }
 }
 
 // Returns the `count` heaviest influences, in the file's order.
 fn heaviest(influences: [Influence], count: Size) -> List<Influence> {
+  proved require is_ascending(influences), count <= influences.size
+
+  claim result.size == count and is_ascending(result)
+  claim every kept in result { influences.has(kept) }
+  claim every kept in result {
+    every other in influences { result.has(other) or outweighs(kept, other) }
+  }
+
   var kept = influences.sorted_by(influence => (-influence.weight, influence.joint))
   kept.truncate(count)
   kept.sort_by(influence => influence.joint)

@@ -9,7 +9,7 @@ import ./parts { Parts, Tolerance }
 import ./parts_file
 import ./report
 import ./sample
-import ./simplifier
+import ./simplifier { Outcome }
 
 // Removes joints from an animated figure, and measures how much its performance changes.
 data Options { command: Command }
@@ -188,8 +188,24 @@ fn print(text: Str) {
 
 // Prints the report on a figure that won't be written. If that's lost, the limit is still to blame.
 fn report_missed_limit(summary: Str, take why: Text) -> Failure {
+  claim result.trouble == :too_many_joints
+
   print(summary) catch e { why.add("; {e.message}") }
   Failure { trouble: :too_many_joints, message: why }
+}
+
+spec fn strays_if_trimmed(
+  original: Figure,
+  outcome: Outcome,
+  demands: Parts,
+  limit: JointLimit?,
+) -> Bool {
+  limit is not none
+    and not compare.stays_within_each(
+      original,
+      outcome.trimmed_to(limit).figure,
+      demands.tolerances(original),
+    )
 }
 
 fn simplify_file(path: Path, options: Simplify) {
@@ -210,6 +226,12 @@ fn simplify_file(path: Path, options: Simplify) {
 
   claim before save(_, saved) {
     if options.joints is some(limit) { saved.joints.size <= limit }
+  }
+
+  claim before save(_, saved) {
+    if options.weights is some(limit) {
+      every point in saved.points { point.influences.size <= limit }
+    }
   }
 
   claim before save(out, _) { io.is_same_file(path, out) returned false }
@@ -266,6 +288,27 @@ fn simplify_file(path: Path, options: Simplify) {
     if options.joints is some(limit) and outcome.figure.joints.size > limit {
       fails Failure { trouble: :too_many_joints, .. }
     }
+  }
+
+  // So is one that trimming takes past a tolerance.
+  claim every simplifier.simplify(original, demands, _) returned outcome {
+    if strays_if_trimmed(original, outcome, demands, options.weights) {
+      fails Failure { trouble: :too_many_joints, .. }
+    }
+  }
+
+  // No other figure is. If it's --joints that's missed, the report is on the untrimmed figure.
+  claim before report_missed_limit(summary, _) {
+    last load returned original
+      and last load_parts returned demands
+      and last simplifier.simplify returned outcome
+      and if options.joints is some(limit) and outcome.figure.joints.size > limit {
+        summary == report.simplification(original, outcome, demands)
+      } else {
+        strays_if_trimmed(original, outcome, demands, options.weights)
+          and summary
+            == report.simplification(original, outcome.trimmed_to(options.weights), demands)
+      }
   }
 
   as_read = stat_input(path)

@@ -81,7 +81,7 @@ pub fn simplify(original: Figure, demands: Parts, limit: JointLimit) -> Outcome 
   claim identical(result.figure, original)
     or compare.stays_within_each(original, result.figure, demands.tolerances(original))
   claim figure.string_names(result.figure.joints) == figure.string_names(original.joints)
-  claim compare.is_comparable(original, result.figure)
+  claim compare.is_comparable(original, result.figure) and result.trimmed is none
   claim result.figure.joints.size + result.removed.size == original.joints.size
   claim result.figure.joints.size >= min(limit, original.joints.size)
   claim lineage.descends(original, result.figure, result.origins)
@@ -151,6 +151,14 @@ pub fn simplify(original: Figure, demands: Parts, limit: JointLimit) -> Outcome 
 
 // Trims the figure that the removals left. That may take a point past its tolerance.
 pub fn Outcome.trimmed_to(take self, limit: JointLimit?) -> Outcome {
+  claim result.removed == old @removed and result.rejected == old @rejected
+  claim if limit is some(most) {
+    figure.is_trim(old @figure, result.figure, most)
+      and result.trimmed == (old @figure).points.count(point => point.influences.size > most)
+  } else {
+    identical(result, old self)
+  }
+
   most = limit else return self
   count = @figure.points.count(point => point.influences.size > most)
   Outcome { ..self, figure: @figure.trimmed(most), trimmed: count }
