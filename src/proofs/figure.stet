@@ -58,20 +58,6 @@ proof fn weight_after_renumbering(
   claim weight_in(after, joint) == weight_in(before, old_place(joint, removed))
 }
 
-// No joint is listed twice, so the weight on one is just that of its influence.
-proof fn weight_of_each(influences: [Influence], joint: Int) {
-  require is_ascending(influences)
-
-  claim every influence in influences {
-    if influence.joint == joint { weight_in(influences, joint) == influence.weight }
-  }
-
-  claim weight_in(influences, joint) == 0
-    or any influence in influences { influence.joint == joint }
-
-  if influences.size > 0 { weight_of_each(influences[..influences.size - 1], joint) }
-}
-
 // Looking up the joints that a trimmed point follows finds the weights that were kept.
 proof fn same_weights(before: [Influence], kept: [Influence], after: [Influence]) {
   require is_ascending(before), every influence in kept { before.has(influence) }
@@ -81,7 +67,6 @@ proof fn same_weights(before: [Influence], kept: [Influence], after: [Influence]
   claim after.sum(item => weight_in(before, item.joint)) == kept.sum(item => item.weight)
 
   if kept.size > 0 {
-    weight_of_each(before, kept[kept.size - 1].joint)
     same_weights(before, kept[..kept.size - 1], after[..kept.size - 1])
   }
 }
