@@ -30,10 +30,11 @@ Build it with `stet build -o marionette`, and try it on the sample:
   Distances are measured to the nearest 0.001 mm.
 - `--joints` is the player's limit, and removal stops there. Without it, removal goes on until the
   tolerance allows no more. A `rejected` table then says what each further removal would cost.
+- `--weights` is the player's limit on how many joints one point follows. See below.
 - The cost of a removal is how far the removed joint's points end up from the original, at worst.
   Without `--parts`, each step takes the cheapest. That's a greedy search, so a smaller figure may
   exist.
-- The exit code is 1 if the limit wasn't met and so nothing was written, 2 for a bad option or
+- The exit code is 1 if a limit wasn't met and so nothing was written, 2 for a bad option or
   input, and 3 if the figure or the report couldn't be written. A missed limit is 1 even if its
   report is lost too.
 
@@ -63,10 +64,26 @@ and all that hangs below it, in place of `--tolerance`, and `keep` means that it
 step takes the smallest share, so loose parts are spent before tight ones. NOTES.md has the exact
 rules.
 
+With `--weights N`, each point that still follows more than N joints after the last removal is
+trimmed. It keeps its N heaviest, which share the rest of its weight in proportion.
+
+    $ ./marionette simplify kasparek.fig -o rigid.fig -t 15 -j 18 --weights 1
+    Removed 6 of 24 joints, which leaves 18.
+    Trimmed 408 of 1,536 points.
+    ...
+    differs most at  point  pose         mm
+    hips                64  24 bow   14.542
+    ...
+
+The tolerances cover trimming too. With `-t 5`, that run writes nothing and exits with 1, and its
+report shows the 14.542 mm that trimming would cost. Removals leave no room for trimming, so a
+figure with more joints may fit where a smaller one doesn't.
+
 Time grows with joints removed × poses × (points + joints), where a point counts once for each heir
 of each joint that it follows. On four cores, taking 50 joints from a figure with 200 poses and
 10,000 points takes 2 to 3 s, and taking 160 from one with 500 and 50,000 takes 95 s. Taking nearly
-all of 8,000 joints takes 19 s, even with one pose and one point.
+all of 8,000 joints takes 19 s, even with one pose and one point. Trimming a million points with 500
+poses adds about 1 s.
 
 ## What's proved
 The proofs cover which joints, poses and points are used, and what's done with the measurements.
@@ -94,16 +111,24 @@ finishes.
   says. Every allowed removal is considered, and one is only rejected if its share is over 100%, if
   a fold is refused, or if some point is measured past its own tolerance.
 
+**Trimming**
+- A point that follows more than N joints keeps just the N with most weight, and the first in a tie.
+  It gains none, and each new weight is less than 1 from its exact proportion of 10,000.
+- Other points, all joints and poses, each point's position at rest, and the lists of removed and
+  rejected joints are unchanged.
+
 **The figure that `simplify` saves**
-- It comes from the input by such removals alone. They stop only at `--joints`, or when every one
-  that's left is rejected. They never go below `--joints`, and nothing is saved that's above it.
+- It comes from the input by such removals alone, and then by trimming if there's a `--weights`.
+  Removals stop only at `--joints`, or when every one that's left is rejected. They never go below
+  `--joints`, and nothing is saved that's above it.
+- None of its points follows more joints than `--weights` allows.
 - It has every joint with a string, and every kept joint. Its joints keep their order, names,
   strings and pivots, and each hangs from its nearest remaining ancestor. That holds even if names
   are repeated.
 - It has every pose and every point, in their order.
 - It's either the original, or each of its points was measured against the same point of the
   original, in every pose, and is within its own tolerance, to the nearest 0.001 mm. This holds
-  because each removal is checked as the program runs.
+  because each removal, and the trimming, is checked as the program runs.
 
 **The report**
 - When `simplify` succeeds, all that it has printed is the report on the figure that it saved, and
@@ -127,9 +152,11 @@ finishes.
 - If `simplify` or `sample` is run and exits with 0, its save succeeded. Exit code 1 means that no
   save was tried.
 - If more joints remain than `--joints` allows, the code is 1, even if the report can't be printed.
+  So it is if trimming takes a point past its tolerance.
 
 ## What's checked on every run
-- Each removal leaves every point within its own tolerance, by replaying every pose.
+- Each removal leaves every point within its own tolerance, by replaying every pose. So does the
+  trimming.
 - The bytes that are saved read back as the figure that was measured. It's proved that no save
   skips this check.
 
@@ -138,7 +165,9 @@ finishes.
 - That folding leaves the other joints moving as they did, and is only refused if a shift would be
   out of range.
 - That each removal's cost and share are what it really does to the joint's points, at worst.
-- Which rows the `rejected` table has, and how the rest of the report is worded and laid out.
+- Which of a trimmed point's weights are rounded up, against two independent models.
+- Which rows the `rejected` table has, and how the rest of the report is worded and laid out,
+  including its `Trimmed` line.
 - How a line of the list is read, which line is reported as bad, and what a missed limit is blamed
   on.
 - That a good command or list is accepted, and which failures exit with 2 and which with 3.
