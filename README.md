@@ -86,10 +86,13 @@ all of 8,000 joints takes 19 s, even with one pose and one point. Trimming a mil
 poses adds about 1 s.
 
 ## What's proved
-The proofs cover which joints, poses and points are used, and what's done with the measurements.
-They stop at the geometry, which is only tested: turning a joint, folding two motions into one,
-averaging a point's places, and working out a removal's cost and share. They don't say that a run
-finishes.
+The rules below share three gaps:
+- The geometry is only tested: playing a pose, measuring a distance, and folding two motions into
+  one. So is reading the options and the figure's bytes.
+- Working out a removal's cost and share is only tested, including which points, poses and
+  tolerances go into them. A slip there could choose a worse removal or stop too soon, but couldn't
+  get a figure saved that's measured past a tolerance.
+- Nothing proves that a run finishes, or how soon.
 
 **Every figure that's read or made**
 - Each point's weights add up to 10,000, on joints that exist.
@@ -97,7 +100,8 @@ finishes.
 
 **The list of parts**
 - A list that's accepted has no malformed line, and every `keep` and tolerance in it is used. No
-  tolerance line is made up, and no name has two. Making sense of a single line is only tested.
+  other tolerance is added, and no name has two. That no other joint is kept is only tested, and so
+  is making sense of a single line, such as whether it's a comment.
 - A point's tolerance is that of the nearest line at or above its part in the original, or else
   `--tolerance`. Its part is the joint with most of its weight, and the first in a tie.
 
@@ -107,9 +111,10 @@ finishes.
   rest, is unchanged.
 - In each pose, the removed joint's motion is folded into each of its children's. Every other
   motion is unchanged.
-- It has the smallest share that isn't rejected, compared exactly, with ties settled as NOTES.md
-  says. Every allowed removal is considered, and one is only rejected if its share is over 100%, if
-  a fold is refused, or if some point is measured past its own tolerance.
+- Of all the allowed removals that aren't rejected, it has the smallest share. Shares are compared
+  exactly, and ties are settled as NOTES.md says.
+- A removal is only rejected if its share is over 100%, if its motion can't be folded into a
+  child's, or if some point is measured past its own tolerance.
 
 **Trimming**
 - A point that follows more than N joints keeps just the N with most weight, and the first in a tie.
@@ -132,11 +137,12 @@ finishes.
 
 **The report**
 - When `simplify` succeeds, all that it has printed is the report on the figure that it saved, and
-  that ends with the table of differences.
-- Each row of that table gives a point, a pose, and the distance that's measured there. No point
+  that ends with the table of differences. Only that table and the table of parts are proved. The
+  opening counts and the `removed` and `rejected` tables are only tested.
+- Each row of differences gives a point, a pose, and the distance that's measured there. No point
   in any pose differs by more than the first row says, or at all if there are no rows.
-- The rows are worst first, and each is another part of the body. A point that differs is only left
-  out for a row of its own part, or five rows, that are at least as bad.
+- There are at most five rows, worst first, and each is for another part of the body and gives its
+  worst point. A part that differs is only left out if five others are at least as bad.
 - With `--parts`, it has the table of parts, with a row for each tolerance line and one for the
   rest. No point that takes its tolerance from a row differs by more than the row says, in any pose,
   and one of them differs by just that much, unless it says 0.
@@ -144,15 +150,17 @@ finishes.
 **Files**
 - A run changes at most one file, the one that `--out` names, by one all-or-nothing save. `show`
   changes none. A device, such as `/dev/stdout`, is written directly, so it may get only a part.
-- `simplify` only saves after finding that the output isn't the input's file or the list's, and it
-  looks again once it has simplified. That doesn't cover a link that's made during the save itself.
-- It also finds that the output isn't where the report is printed, or else is a device.
+- Once it has simplified, `simplify` only saves after finding that `--out` isn't the file that the
+  input's path or the list's path then leads to. That doesn't cover a file that's been moved during
+  the run or is piped in, or a link that's made during the save itself.
+- It also checks that `--out` isn't where the report is printed, unless that's a device such as a
+  terminal.
 
 **Exit codes**
 - If `simplify` or `sample` is run and exits with 0, its save succeeded. Exit code 1 means that no
   save was tried.
-- If more joints remain than `--joints` allows, the code is 1, even if the report can't be printed.
-  So it is if trimming takes a point past its tolerance.
+- The code is 1 if more joints remain than `--joints` allows, or if trimming takes a point past its
+  tolerance, even if the report can't be printed.
 
 ## What's checked on every run
 - Each removal leaves every point within its own tolerance, by replaying every pose. So does the
@@ -166,12 +174,13 @@ finishes.
   out of range.
 - That each removal's cost and share are what it really does to the joint's points, at worst.
 - Which of a trimmed point's weights are rounded up, against two independent models.
-- Which rows the `rejected` table has, and how the rest of the report is worded and laid out,
-  including its `Trimmed` line.
+- The report's `Removed` and `Trimmed` lines, its `removed` and `rejected` tables, its layout, and
+  what `show` prints.
 - How a line of the list is read, which line is reported as bad, and what a missed limit is blamed
   on.
 - That a good command or list is accepted, and which failures exit with 2 and which with 3.
 - The file's layout and limits, and refusing damaged files.
 - That a symbolic or hard link to the input or the list is recognized as that file, and so is the
-  file itself if it's moved to `--out` during the run.
+  file itself if it's moved to `--out` during the run. If it's also changed during the run, it's
+  overwritten: see bug 1 in REVIEWS.md.
 - That a kill, a power loss or a second run leaves the old output or the new one, and never a part.
