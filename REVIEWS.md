@@ -70,3 +70,77 @@ Each of these was seen. None is counted as a bug, since it's documented or could
    chain of 16,000 took 39 s.
 7. **A rejection gives no reason.** If a folded shift is out of range, a removal is listed as
    rejected at 0.000 mm, and no tolerance helps. It takes shifts of about 1,000 km.
+
+## 2027-01-09, at 596f7e0
+A second look at the same code. Two more bugs were found: a new way to lose the original, and a
+slip of 0.001 mm. No saved figure was wrong, and nothing panicked.
+
+**What was tried**
+- 600 random figures of 10 to 60 joints and 15 to 50 poses, with lists and `--weights`. The 445 that
+  were saved were replayed in Python, and kept their tolerances. Shuffling or doubling poses and
+  points, negating turns, and moving the figure by up to 100 m changed no removal, cost or exit code.
+- Round numbers that put a distance on half a thousandth, and the same run on 1, 2, 3 and 7 cores.
+- A figure of 2.2 GB, 20 million points, 60 joints to a point, and a tolerance for every joint.
+- Paths with `..`, dangling links, 255 bytes or no UTF-8, open descriptors, a limit on file size,
+  and moves between disks. Names with accents, colons, spaces and control characters.
+
+### Bug 3: the original or the list is overwritten, if it's moved to an `--out` on another disk
+This uses face.fig from the review above. `$OTHER` is a folder on another file system, as a memory
+stick for the tour would be. It was tried with one that's in memory.
+
+    cp face.fig in.fig
+    marionette simplify in.fig -o $OTHER/out.fig -t 5 -j 198 &
+    sleep 2; mv in.fig $OTHER/out.fig; wait $!
+
+- **Right:** exit code 2, with out.fig still the original, as happens on one disk. Rule 7 in NOTES.md
+  forbids overwriting it, and README.md says that it's recognized if it's moved to `--out` during
+  the run, unless it's also changed.
+- **Seen:** exit code 0 and no warning. out.fig has 198 joints, and the original is gone.
+- The list is lost in the same way, with `--parts list.txt` and `mv list.txt $OTHER/out.fig`.
+
+It's akin to bug 1, but the move alone is enough. It's still unlikely, and the loss is for good.
+
+### Bug 4: a distance that ends in half a thousandth is rounded two ways
+Run the script in test/. A jaw drops by 5 mm, and the only point follows it in part.
+
+    import player, math
+    joints = [("head", 65535, 1, [0, 0, 0]), ("jaw", 0, 0, [0, 0, 0])]
+    for name, nod, y, weight in [("a.fig", 0, 100, 3333), ("b.fig", 10, 500, 1275)]:
+        half = math.radians(nod / 2)
+        pose = [[math.sin(half), 0, 0, math.cos(half), 0, 0, 0], [0, 0, 0, 1, 0, -5, 0]]
+        point = ([0, y, 0], [(0, 10000 - weight), (1, weight)])
+        player.write(name, joints, [("open", pose)], [point])
+
+- **Right:** one number for one distance, whichever way a half goes, and a removal that's allowed
+  at that tolerance. NOTES.md says that exactly reaching a tolerance is allowed.
+- **Seen:** `simplify a.fig -o x.fig -t 5 -j 1` says that the removal costs 1.667, and that the
+  figure differs by 1.666 at most. `-t 1.666` then exits with 1.
+- **Seen:** `simplify b.fig -o x.fig -t 0.637 -j 1` exits with 1, and lists the jaw as rejected at
+  0.637. So the tolerance that the report asks for fails again, with no reason given.
+
+The harm is slight, and it takes round numbers. Of 100 figures made like a.fig, 32 gave two numbers.
+Of 225 like b.fig, 2 were rejected at their own cost.
+
+### For the owner to decide
+Each of these was seen, and none is counted as a bug. The numbers go on from the review above.
+
+8. **A tolerance line can cover no point, and the report then looks as if it was met.** Take a jaw
+   that drops by 10 mm, and a lip with 5,000 on it and 5,000 on the head. With `jaw: 0` and `-t 5`,
+   the jaw is removed and the lip is 5 mm out, yet the table of parts says `jaw  0.000  0.000`. That
+   follows NOTES.md, but a joint in a face may well have most of no point's weight.
+9. **A limit that no tolerance can meet is blamed on rejections.** The sample needs 6 joints: five
+   with strings, and the hips that join them. `-t 5 -j 5` says that "every further removal was
+   rejected", as if a looser tolerance would do.
+10. **With repeated or empty names, the report doesn't say which joints went.** If no joint has a
+    name, each row of `removed` and `rejected` is just a distance.
+11. **Some names can't be listed as they're shown.** `čelist: keep` is refused with "no joint has
+    that name" if the figure stores the háček as a separate character. A name that ends in a space
+    can't be listed at all.
+12. **A figure that's sent to a descriptor isn't all or nothing, even if that's an ordinary file.**
+    With `-o /dev/fd/3 3<>old.fig` and a write that fails, the exit code is 3 and old.fig is left cut
+    short. A pipe, as in `-o >(gzip > a.gz)`, is refused with 3, but only after simplifying.
+13. **The report can be sent into the original.** `simplify in.fig -o out.fig -t 5 >> in.fig` exits
+    with 0, and in.fig is then refused as damaged until the report is cut off it.
+14. **Points that follow many joints are slow, and those are what `--weights` is for.** Taking 50 of
+    100 joints, with 200 poses and 10,000 points, took 7 s at 4 joints to a point and 77 s at 60.
+    README.md's formula allows this.
