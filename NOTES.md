@@ -1,9 +1,7 @@
 # Notes
 
 ## Open questions
-- May `--weights` take a point past its tolerance? The ticket trims every point that's over the
-  limit and doesn't mention tolerances, but rule 1 forbids writing such a figure. For now both
-  limits hold, so the run fails, as "Trimming" below says.
+None.
 
 ## Rules that must always hold
 1. No point of the smaller figure strays past its own tolerance, to the nearest 0.001 mm, in any
