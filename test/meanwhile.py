@@ -28,7 +28,7 @@ def cpu_seconds(process):
     return int(fields[11]) / os.sysconf("SC_CLK_TCK")
 
 
-def check(change, kept_as="in.fig", parts=None):
+def check(change, kept_as="in.fig", parts=None, why=None):
     os.chdir(tempfile.mkdtemp(dir=top))
     Path("in.fig").write_bytes(original)
     os.mkdir("tour")
@@ -52,7 +52,8 @@ def check(change, kept_as="in.fig", parts=None):
 
     assert Path(kept_as).read_bytes() == contents, f"{change}: {victim} was overwritten"
     assert run.returncode == 2, change
-    assert printed == ("", f"marionette: --out would overwrite {victim}\n"), (change, printed)
+    why = why or f"--out would overwrite {victim}"
+    assert printed == ("", f"marionette: {why}\n"), (change, printed)
 
 
 top = os.getcwd()
@@ -64,3 +65,9 @@ if os.path.exists("/proc/self/stat"):
     check("cp in.fig new.fig && mv new.fig in.fig && ln -s ../in.fig tour/in.fig")
     check("ln -s ../list.txt tour/in.fig", kept_as="list.txt", parts=b": 1\n")
     check("mv list.txt tour/in.fig", kept_as="tour/in.fig", parts=b": 1\n")
+
+    # Nothing shows whose file these are. The second is what `mv` does between two disks.
+    changed = "--out has changed since the run began, so it was left alone"
+    for move in ["touch {0} && mv {0} tour/in.fig", "cp -p {0} tour/in.fig && rm {0}"]:
+        check(move.format("in.fig"), kept_as="tour/in.fig", why=changed)
+        check(move.format("list.txt"), kept_as="tour/in.fig", parts=b": 1\n", why=changed)
