@@ -1,5 +1,6 @@
 // These tests run the real main on a simulated machine.
 import file_details
+import sim
 import server/scenarios {
   CommandResult, check_all_or_nothing, check_concurrent, read_file_bytes, run_command, write_file,
 }
@@ -203,6 +204,120 @@ test "whatever fails, the output is the old file or the new one" with scenarios 
   with_tool(() => {
     write_file("out.fig", figure_file.encode(two_hands()))
     check_all_or_nothing("simplify arm.fig -o out.fig -t 1", reads: ["show out.fig"])
+  })
+}
+
+// What someone else may do to out.fig, which may or may not exist.
+type Meddling =
+  | moves_original
+  | moves_touched_original
+  | moves_list
+  | writes_another_file
+  | edits_keeping_size_and_time
+  | links_to_an_older_file
+  | runs_simplify
+
+fn meddle(meddling: Meddling) {
+  match meddling {
+    :moves_original => io.rename("arm.fig", "out.fig")
+    :moves_touched_original => {
+      file_details.set_times("arm.fig", long_ago, long_ago)
+      io.rename("arm.fig", "out.fig")
+    }
+    :moves_list => {
+      io.copy_file("list.txt", "out.fig")
+      io.remove("list.txt")
+    }
+    :writes_another_file => io.save("out.fig", "new")
+    :edits_keeping_size_and_time => {
+      io.open_to_write("out.fig").write_at(0, "new")
+      file_details.set_times("out.fig", long_ago, long_ago)
+    }
+    :links_to_an_older_file => {
+      io.remove("out.fig")
+      file_details.make_symlink("older.fig", "out.fig")
+    }
+    :runs_simplify => expect run_command("simplify arm.fig -o out.fig -t 100").exit_code == 0
+  }
+}
+
+const long_ago = system.FileTime.from_seconds(1_000_000_000)
+
+// Runs simplify from a fresh start, and meddles just before one of its file operations. Returns how
+// it ended, and whether out.fig is as the meddling left it, or none if it has fewer operations.
+fn meddled_run(
+  options: Str,
+  has_old_output: Bool,
+  operation: Int,
+  meddling: Meddling,
+) -> (CommandResult, Bool)? {
+  io.remove("out.fig")
+  io.save("arm.fig", figure_file.encode(arm()))
+  io.save("list.txt", "elbow: 1")
+  io.save("older.fig", "own")
+  file_details.set_times("older.fig", long_ago, long_ago)
+  if has_old_output {
+    io.save("out.fig", "old")
+    file_details.set_times("out.fig", long_ago, long_ago)
+  }
+
+  (result, left) = sim.pause_at_file_operation(
+    operation,
+    1m,
+    () => run_command("simplify arm.fig -o out.fig -t 1 --parts list.txt {options}"),
+    _ => {
+      scenarios.wait(1s)
+      meddle(meddling)
+      io.read("out.fig")
+    },
+  )
+
+  contents = try left
+  (result, io.read("out.fig") == contents)
+}
+
+test "whatever comes to --out while a run reads or simplifies is left alone" with scenarios {
+  has_old_output = each(false, true)
+  with_tool(() => {
+    // A run begins with its first operation, and one that misses its limit has none after it has
+    // simplified.
+    var operation = 2
+    while meddled_run("-j 1", has_old_output, operation, :runs_simplify)
+        is some((result, is_left)) {
+      expect is_left and result.exit_code == 1 and result.stdout.starts_with("Removed")
+      operation += 1
+    }
+
+    expect operation > 2
+    for earlier in 2..=operation {
+      for meddling in Meddling.all {
+        expect meddled_run("", has_old_output, earlier, meddling) is some((result, true))
+          and result.exit_code == 2
+          and result.stdout == ""
+      }
+    }
+  })
+}
+
+test "an older output is replaced, even if it's read during the run" with scenarios {
+  with_tool(() => {
+    for operation in 1..100 {
+      io.save("out.fig", figure_file.encode(two_hands()))
+      (result, shown) = sim.pause_at_file_operation(
+        operation,
+        1m,
+        () => run_command("simplify arm.fig -o out.fig -t 1"),
+        _ => {
+          scenarios.wait(1s)
+          io.read("out.fig")
+        },
+      )
+
+      expect result.exit_code == 0 and joint_names("out.fig") == ["shoulder", "wrist"]
+      if shown is none { return }
+    }
+
+    panic("some operations were left out")
   })
 }
 
