@@ -88,5 +88,10 @@ None.
 - A figure with no poses or no points is refused, since every removal would look harmless.
 - An existing output file is replaced, unless it's the input, the list of parts or a link to
   either, which exits with 2. The figure is saved before the report is printed.
+- If `--out` leads to an ordinary file that has appeared, been replaced or changed since the run
+  began, it's left alone, whoever's it is. There's a message, no report, and the exit code is 2, or
+  as usual 1 if a limit was missed. That goes for `sample` too.
+- Giving that file new permissions, times or another name counts as changing it. Reading it doesn't,
+  and if it's removed, the figure is saved.
 - `simplify` refuses an `--out` that's the file or pipe that its report goes to, as `/dev/stdout` is.
   A terminal or `/dev/null` may take both.

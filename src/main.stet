@@ -1,5 +1,6 @@
 // The command line, and all reading and writing of files.
 import cli
+import file_details
 import io
 import system
 import ./compare
@@ -129,44 +130,80 @@ fn load_parts(options: Simplify, original: Figure) -> Parts {
   }
 }
 
-// A figure is only written if its bytes read back as the figure that was measured.
-fn save(path: Path, figure: Figure) {
+// Tells one ordinary file from another, and from itself after a change. Unlike `modified`,
+// `changed` can't be put back, as it is by `cp -p` or a move between disks.
+data Version {
+  device: Int,
+  inode: Int,
+  size: Int,
+  modified: system.FileTime,
+  changed: system.FileTime,
+}
+
+// Returns none if the path doesn't lead to an ordinary file.
+fn version_at(path: Path) -> Version? {
+  claim if succeeds {
+    last file_details.metadata(asked, true) returned found
+      and identical(asked, path)
+      and (result is none) == (found?.kind != :file)
+  }
+
+  metadata = file_details.metadata(path, follow: true) catch e {
+    fail Failure { trouble: :lost_output, message: "{e}" }
+  }
+
+  found = try metadata
+  if found.kind != :file { return none }
+  Version {
+    device: found.device,
+    inode: found.inode,
+    size: found.size,
+    modified: found.modified,
+    changed: found.changed,
+  }
+}
+
+// A figure is only written if its bytes read back as the figure that was measured. The only file
+// that it may replace is `replaceable`, the one that was there when the run began.
+fn save(path: Path, figure: Figure, replaceable: Version?) {
   claim before io.save(out, file, _) { identical(out, path) and figure_file.decode(file) == figure }
+  claim before io.save(out, _, _) {
+    last version_at(asked) returned found
+      and identical(asked, out)
+      and (found is none or found == replaceable)
+  }
+
   claim if succeeds { io.save returned _ }
 
   file = figure_file.encode(figure)
   read_back = figure_file.decode(file) catch e { panic("the output can't be read: {e.message}") }
   if read_back != figure { panic("the output doesn't read back the same") }
 
+  if version_at(path) is some(found) and found != replaceable {
+    fail Failure {
+      trouble: :bad_input,
+      message: "--out has changed since the run began, so it was left alone",
+    }
+  }
+
   io.save(path, file) catch e { fail Failure { trouble: :lost_output, message: "{e}" } }
 }
 
-// The figure can't go to the input, to the file that was read, which may have been moved since, or
-// to where the report goes.
-fn check_output(out: Path, input: Path, as_read: io.Stat?) {
+// The figure can't go to where the report goes, to the input or to the list of parts.
+fn check_output(out: Path, input: Path, list: cli.File?) {
   claim if succeeds { last io.is_same_file(input, out) returned false }
+  claim if succeeds and list is some(file) { last io.is_same_file(file.path(), out) returned false }
 
   {
-    found = io.stat(out)
-    if found?.kind != :char_device and io.is_same_file(standard_output, out) {
+    if io.stat(out)?.kind != :char_device and io.is_same_file(standard_output, out) {
       fail Failure { trouble: :bad_input, message: "--out is where the report is printed" }
     }
 
-    if (found is not none and found == as_read) or io.is_same_file(input, out) {
+    if io.is_same_file(input, out) {
       fail Failure { trouble: :bad_input, message: "--out would overwrite the original" }
     }
-  } catch io.Error(e) {
-    fail Failure { trouble: :lost_output, message: "{e}" }
-  }
-}
 
-// Nor can it go to the list of parts, which may have been moved too.
-fn check_list_is_spared(out: Path, list: cli.File?, as_read: io.Stat?) {
-  claim if succeeds and list is some(file) { last io.is_same_file(file.path(), out) returned false }
-
-  file = list else return
-  {
-    if (as_read is not none and io.stat(out) == as_read) or io.is_same_file(file.path(), out) {
+    if list is some(file) and io.is_same_file(file.path(), out) {
       fail Failure { trouble: :bad_input, message: "--out would overwrite the list of parts" }
     }
   } catch io.Error(e) {
@@ -174,8 +211,9 @@ fn check_list_is_spared(out: Path, list: cli.File?, as_read: io.Stat?) {
   }
 }
 
-fn stat_input(path: Path) -> io.Stat? {
-  io.stat(path) catch e { fail Failure { trouble: :bad_input, message: "{e}" } }
+// An input that can't be looked at is to blame for that, and not --out.
+fn check_input(path: Path) {
+  _ = io.stat(path) catch e { fail Failure { trouble: :bad_input, message: "{e}" } }
 }
 
 fn print(text: Str) {
@@ -209,7 +247,7 @@ spec fn strays_if_trimmed(
 }
 
 fn simplify_file(path: Path, options: Simplify) {
-  claim before save(_, saved) {
+  claim before save(_, saved, _) {
     last load returned original
       and last load_parts returned demands
       and (identical(saved, original)
@@ -217,40 +255,49 @@ fn simplify_file(path: Path, options: Simplify) {
       and figure.string_names(saved.joints) == figure.string_names(original.joints)
   }
 
-  claim before save(_, saved) {
+  claim before save(_, saved, _) {
     last load returned original
       and (options.parts is not none
         or identical(saved, original)
         or compare.stays_within(original, saved, options.tolerance))
   }
 
-  claim before save(_, saved) {
+  claim before save(_, saved, _) {
     if options.joints is some(limit) { saved.joints.size <= limit }
   }
 
-  claim before save(_, saved) {
+  claim before save(_, saved, _) {
     if options.weights is some(limit) {
       every point in saved.points { point.influences.size <= limit }
     }
   }
 
-  claim before save(out, _) { io.is_same_file(path, out) returned false }
+  claim before save(out, _, _) { io.is_same_file(path, out) returned false }
 
   // The report can't land in the figure, unless that goes to a terminal or to /dev/null.
-  claim before save(out, _) {
+  claim before save(out, _, _) {
     io.is_same_file(standard_output, out) returned false
       or any io.stat(asked) returned some(found) { asked == out and found.kind == :char_device }
   }
 
   // Simplifying can take minutes, so what was found out about --out before that doesn't count.
-  claim before save(out, _) {
+  claim before save(out, _, _) {
     after simplifier.simplify returned _ { last io.is_same_file(path, out) returned false }
   }
 
-  claim before save(out, _) {
+  claim before save(out, _, _) {
     after simplifier.simplify returned _ {
       if options.parts is some(list) { last io.is_same_file(list.path(), out) returned false }
     }
+  }
+
+  // The only file that may be replaced is the one that --out led to before anything was read.
+  claim before load(_) { version_at called }
+  claim before save(out, _, replaceable) {
+    version_at.calls.size == 1
+      and last version_at(asked) returned found
+      and identical(asked, out)
+      and found == replaceable
   }
 
   // What's saved is the outcome for the input and these options, so the simplifier's claims hold of
@@ -260,7 +307,7 @@ fn simplify_file(path: Path, options: Simplify) {
     identical(given, options) and last load returned original and identical(named, original)
   }
 
-  claim before save(out, saved) {
+  claim before save(out, saved, _) {
     identical(out, options.out.path())
       and last load returned original
       and last load_parts returned demands
@@ -277,7 +324,7 @@ fn simplify_file(path: Path, options: Simplify) {
     last load returned original
       and last load_parts returned demands
       and last simplifier.simplify returned outcome
-      and last save(_, saved) returned _
+      and last save(_, saved, _) returned _
       and identical(saved, outcome.trimmed_to(options.weights).figure)
       and io.printed()
         == report.simplification(original, outcome.trimmed_to(options.weights), demands).bytes
@@ -311,14 +358,14 @@ fn simplify_file(path: Path, options: Simplify) {
       }
   }
 
-  as_read = stat_input(path)
-  original = load(path)
-  list_as_read = if options.parts is some(list) { stat_input(list.path()) } else { none }
-  demands = load_parts(options, original)
   out = options.out.path()
-  check_output(out, path, as_read)  // So that a mistake doesn't cost a whole run.
-  check_list_is_spared(out, options.parts, list_as_read)
+  replaceable = version_at(out)
+  check_input(path)
+  if options.parts is some(list) { check_input(list.path()) }
+  check_output(out, path, options.parts)  // The file that may be replaced is none of those.
 
+  original = load(path)
+  demands = load_parts(options, original)
   outcome = simplifier.simplify(original, demands, options.joints else 1)
   if options.joints is some(limit) and outcome.figure.joints.size > limit {
     fail report_missed_limit(
@@ -334,13 +381,16 @@ fn simplify_file(path: Path, options: Simplify) {
     fail report_missed_limit(summary, report.trimming_shortfall(limit))
   }
 
-  check_output(out, path, as_read)
-  check_list_is_spared(out, options.parts, list_as_read)
-  save(out, trimmed.figure)
+  check_output(out, path, options.parts)
+  save(out, trimmed.figure, replaceable)
   print(summary)
 }
 
-fn save_sample(options: Sample) { save(options.out.path(), sample.kasparek()) }
+fn save_sample(options: Sample) {
+  out = options.out.path()
+  replaceable = version_at(out)
+  save(out, sample.kasparek(), replaceable)
+}
 
 fn run(command: Command) {
   match command {

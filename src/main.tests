@@ -288,7 +288,10 @@ test "whatever comes to --out while a run reads or simplifies is left alone" wit
       operation += 1
     }
 
-    expect operation > 2
+    expect meddled_run("-j 1", has_old_output, operation - 1, :moves_original)
+        is some((missed, true))
+      and missed.exit_code == 1
+
     for earlier in 2..=operation {
       for meddling in Meddling.all {
         expect meddled_run("", has_old_output, earlier, meddling) is some((result, true))
@@ -327,11 +330,11 @@ table Concurrent | arguments: Str {
   show           | "show out.fig"
 }
 
-test "two commands at once act as if one ran after the other" (
+test "two commands at once act as if one ran after the other, or one gives way" (
   first: Concurrent,
   second: Concurrent,
 ) with scenarios {
-  with_tool(() => check_concurrent(first.arguments, second.arguments))
+  with_tool(() => check_concurrent(first.arguments, second.arguments, busy: ["has changed"]))
 }
 
 test "the sample fits in 16 joints within 5 mm, and keeps its strings" with scenarios {

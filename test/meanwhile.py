@@ -61,13 +61,15 @@ if os.path.exists("/proc/self/stat"):
     check("ln -s ../in.fig tour/in.fig")
     check("ln in.fig tour/in.fig")
     check("rmdir tour && ln -s . tour")
-    check("mv in.fig tour/in.fig", kept_as="tour/in.fig")
     check("cp in.fig new.fig && mv new.fig in.fig && ln -s ../in.fig tour/in.fig")
     check("ln -s ../list.txt tour/in.fig", kept_as="list.txt", parts=b": 1\n")
-    check("mv list.txt tour/in.fig", kept_as="tour/in.fig", parts=b": 1\n")
 
-    # Nothing shows whose file these are. The second is what `mv` does between two disks.
+    # A run can't tell whose file these are. The last is what `mv` does between two disks.
     changed = "--out has changed since the run began, so it was left alone"
-    for move in ["touch {0} && mv {0} tour/in.fig", "cp -p {0} tour/in.fig && rm {0}"]:
+    for move in [
+        "mv {0} tour/in.fig",
+        "touch {0} && mv {0} tour/in.fig",
+        "cp -p {0} tour/in.fig && rm {0}",
+    ]:
         check(move.format("in.fig"), kept_as="tour/in.fig", why=changed)
         check(move.format("list.txt"), kept_as="tour/in.fig", parts=b": 1\n", why=changed)
