@@ -52,14 +52,20 @@ const standard_output: Path = "/dev/stdout"
 
 data Failure { trouble: Trouble, message: Text }
 
-// The only change that the program makes to any file is one io.save, which is all or nothing.
-claim never uses files except [files.read, io.save]
+// The only change that the program makes to any file is one save, which is all or nothing.
+claim never uses files except [files.read, io.save, io.save_new]
 claim never uses io.save except [save]
+claim never uses io.save_new except [save]
 claim never uses save except [simplify_file, save_sample]
-claim before io.save(_, _, durable) { durable and io.save never called }
+
+claim before io.save(_, _, durable) {
+  durable and io.save never called and io.save_new never called
+}
+
+claim before io.save_new(_, _, _) { io.save never called and io.save_new never called }
 
 // It goes where --out says. `simplify` has found that that isn't the input, and `show` never saves.
-claim before io.save(out, _, _) {
+claim before save(out, _, _) {
   any cli.read<Options>(_, _, _, _, _) returned options {
     match options.command {
       :simplify(file, chosen) =>
@@ -71,7 +77,7 @@ claim before io.save(out, _, _) {
 }
 
 // Nor is it the list of parts.
-claim before io.save(out, _, _) {
+claim before save(out, _, _) {
   any cli.read<Options>(_, _, _, _, _) returned options {
     if options.command is :simplify(_, chosen) and chosen.parts is some(list) {
       io.is_same_file(list.path(), out) returned false
@@ -167,26 +173,38 @@ fn version_at(path: Path) -> Version? {
 // that it may replace is `replaceable`, the one that was there when the run began.
 fn save(path: Path, figure: Figure, replaceable: Version?) {
   claim before io.save(out, file, _) { identical(out, path) and figure_file.decode(file) == figure }
+  claim before io.save_new(out, file, _) {
+    identical(out, path) and figure_file.decode(file) == figure
+  }
+
   claim before io.save(out, _, _) {
     last version_at(asked) returned found
       and identical(asked, out)
       and (found is none or found == replaceable)
   }
 
-  claim if succeeds { io.save returned _ }
+  claim if succeeds { io.save returned _ or io.save_new returned _ }
 
   file = figure_file.encode(figure)
   read_back = figure_file.decode(file) catch e { panic("the output can't be read: {e.message}") }
   if read_back != figure { panic("the output doesn't read back the same") }
 
-  if version_at(path) is some(found) and found != replaceable {
-    fail Failure {
-      trouble: :bad_input,
-      message: "--out has changed since the run began, so it was left alone",
-    }
+  {
+    // A save takes a while, and only one to a free name can refuse a file that comes meanwhile.
+    if file_details.metadata(path, follow: false) is none { return io.save_new(path, file) }
+    if version_at(path) is some(found) and found != replaceable { fail changed_output() }
+    io.save(path, file)
+  } catch io.Error(e) {
+    if e.reason == :exists { fail changed_output() }
+    fail Failure { trouble: :lost_output, message: "{e}" }
   }
+}
 
-  io.save(path, file) catch e { fail Failure { trouble: :lost_output, message: "{e}" } }
+fn changed_output() -> Failure {
+  Failure {
+    trouble: :bad_input,
+    message: "--out has changed since the run began, so it was left alone",
+  }
 }
 
 // The figure can't go to where the report goes, to the input or to the list of parts.
@@ -404,10 +422,12 @@ fn main() -> u8 {
   // A script that sees 0 can rely on the output being the new figure, and one that sees 1 on its
   // being untouched.
   claim after cli.read<Options>(_, _, _, _, _) returned options {
-    if result == 0 and options.command is not :show(_) { io.save returned _ }
+    if result == 0 and options.command is not :show(_) {
+      io.save returned _ or io.save_new returned _
+    }
   }
 
-  claim if result == 1 { io.save never called }
+  claim if result == 1 { io.save never called and io.save_new never called }
   claim every simplify_file failed failure {
     result != 0 and (result == 1) == (failure.trouble == :too_many_joints)
   }

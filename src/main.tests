@@ -228,7 +228,7 @@ fn meddle(meddling: Meddling) {
       io.copy_file("list.txt", "out.fig")
       io.remove("list.txt")
     }
-    :writes_another_file => io.save("out.fig", "new")
+    :writes_another_file => write_file("out.fig", "new")
     :edits_keeping_size_and_time => {
       io.open_to_write("out.fig").write_at(0, "new")
       file_details.set_times("out.fig", long_ago, long_ago)
@@ -298,6 +298,17 @@ test "whatever comes to --out while a run reads or simplifies is left alone" wit
           and result.exit_code == 2
           and result.stdout == ""
       }
+    }
+  })
+}
+
+test "if --out was a free name, so is whatever comes there during the save" with scenarios {
+  meddling = each(Meddling.moves_touched_original, :writes_another_file)
+  with_tool(() => {
+    var operation = 2
+    while meddled_run("", false, operation, meddling) is some((result, is_left)) {
+      expect is_left and (result.exit_code == 0 or (result.exit_code == 2 and result.stdout == ""))
+      operation += 1
     }
   })
 }
