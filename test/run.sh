@@ -92,5 +92,46 @@ expect_text err '--out is where the report is printed'
 expect_exit 0 sh -c '"$PROGRAM" simplify original.fig -t 5 -o /dev/null > /dev/null'
 "$PROGRAM" sample -o /dev/stdout | cmp - original.fig
 
+# Runs a command whose output is added to a file.
+appended() {
+  target=$1
+  shift
+  "$@" >> "$target"
+}
+
+# The report can't go into the figure or the list, whichever of their names is used for what.
+echo 'jaw: keep' | tee list.txt > backup.txt
+ln -s list.txt soft.txt
+ln list.txt hard.txt
+for read in original soft hard; do
+  for printed in original soft hard; do
+    for command in show 'simplify -t 5 -o x.fig' 'simplify -t 5 -o x.fig -j 1'; do
+      expect_exit 2 appended $printed.fig "$PROGRAM" $command $read.fig
+      expect_text err 'the report would be printed into the original'
+    done
+  done
+done
+
+for read in list soft hard; do
+  for printed in list soft hard; do
+    expect_exit 2 appended $printed.txt "$PROGRAM" simplify original.fig -t 5 -o x.fig --parts $read.txt
+    expect_text err 'the report would be printed into the list of parts'
+  done
+done
+
+expect_exit 2 appended original.fig "$PROGRAM" show /dev/stdin < original.fig
+cmp original.fig backup.fig
+cmp list.txt backup.txt
+[ ! -e x.fig ]
+
+# But a terminal or /dev/null may give the list and take the report.
+expect_exit 0 appended /dev/null "$PROGRAM" simplify original.fig -t 5 -o x.fig --parts /dev/null
+expect_exit 0 python3 -c '
+import os, subprocess, sys
+keyboard, terminal = os.openpty()
+os.write(keyboard, b"jaw: keep\n\4")
+sys.exit(subprocess.call(sys.argv[1:], stdin=terminal, stdout=terminal, timeout=60))' \
+  "$PROGRAM" simplify original.fig -t 5 -o x.fig --parts /dev/stdin
+
 expect_exit 0 "$PROGRAM" --help
 expect_text out usage
