@@ -53,7 +53,16 @@ const standard_output: Path = "/dev/stdout"
 data Failure { trouble: Trouble, message: Text }
 
 // The only change that the program makes to any file is one save, which is all or nothing.
-claim never uses files except [files.read, io.save, io.save_new]
+claim never uses files except [
+  io.read,
+  io.read_text,
+  io.stat,
+  io.is_same_file,
+  file_details.metadata,
+  io.save,
+  io.save_new,
+]
+
 claim never uses io.save except [save]
 claim never uses io.save_new except [save]
 claim never uses save except [simplify_file, save_sample]
@@ -100,6 +109,17 @@ claim before save_sample(_) {
 
 // Any other way of printing ends the program at a closed pipe, before it can say how the run went.
 claim never uses Stdout except [io.write_stdout, cli.read, cli.report]
+
+// No file that's read is where the report goes, unless it's a device such as a terminal.
+claim before io.read(path, _) {
+  io.is_same_file(standard_output, path) returned false
+    or any io.stat(asked) returned some(found) { asked == path and found.kind == :char_device }
+}
+
+claim before io.read_text(path, _) {
+  io.is_same_file(standard_output, path) returned false
+    or any io.stat(asked) returned some(found) { asked == path and found.kind == :char_device }
+}
 
 // A run prints once at most, so nothing can be added to the report.
 claim before io.write_stdout(_) { io.write_stdout never called }
