@@ -249,9 +249,15 @@ fn check_output(out: Path, input: Path, list: cli.File?) {
   }
 }
 
-// An input that can't be looked at is to blame for that, and not --out.
-fn check_input(path: Path) {
-  _ = io.stat(path) catch e { fail Failure { trouble: :bad_input, message: "{e}" } }
+// The report can't go into a file that's read. A terminal or /dev/null isn't harmed by it.
+fn check_input(path: Path, what: Str) {
+  {
+    if io.stat(path)?.kind != :char_device and io.is_same_file(standard_output, path) {
+      fail Failure { trouble: :bad_input, message: "the report would be printed into {what}" }
+    }
+  } catch io.Error(e) {
+    fail Failure { trouble: :bad_input, message: "{e}" }
+  }
 }
 
 fn print(text: Str) {
@@ -398,8 +404,8 @@ fn simplify_file(path: Path, options: Simplify) {
 
   out = options.out.path()
   replaceable = version_at(out)
-  check_input(path)
-  if options.parts is some(list) { check_input(list.path()) }
+  check_input(path, "the original")
+  if options.parts is some(list) { check_input(list.path(), "the list of parts") }
   check_output(out, path, options.parts)  // The file that may be replaced is none of those.
 
   original = load(path)
@@ -424,6 +430,11 @@ fn simplify_file(path: Path, options: Simplify) {
   print(summary)
 }
 
+fn show_file(path: Path) {
+  check_input(path, "the original")
+  print(report.overview(load(path)))
+}
+
 fn save_sample(options: Sample) {
   out = options.out.path()
   replaceable = version_at(out)
@@ -433,7 +444,7 @@ fn save_sample(options: Sample) {
 fn run(command: Command) {
   match command {
     :simplify(file, options) => simplify_file(file.path(), options)
-    :show(file) => print(report.overview(load(file.path())))
+    :show(file) => show_file(file.path())
     :sample(options) => save_sample(options)
   }
 }
