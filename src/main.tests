@@ -193,6 +193,44 @@ test "a bad option is refused" with scenarios {
   })
 }
 
+test "a second list is refused, and so is a tolerance that's said again" with scenarios {
+  (options, name) = each(
+    ("--tolerance 15 --joints 12 --parts list.txt --parts cap.txt", "--parts"),
+    ("-t 15 --tolerance 15", "--tolerance"),
+  )
+  with_sample("jaw: keep\n", () => {
+    write_file("cap.txt", "cap: 40\n")
+    result = run_command("simplify k.fig --out x.fig {options}")
+    expect result.exit_code == 2 and result.stdout == "" and result.stderr.contains(name)
+    expect read_file_bytes("x.fig") is none
+  })
+}
+
+test "any option that's given twice is refused by its long name, however it's spelled"
+    with scenarios {
+  (command, short, long, value) = each(
+    ("sample", "-o", "--out", "x.fig"),
+    ("simplify arm.fig -t 9", "-o", "--out", "x.fig"),
+    ("simplify arm.fig -o x.fig", "-t", "--tolerance", "9"),
+    ("simplify arm.fig -o x.fig -t 9", "-j", "--joints", "2"),
+    ("simplify arm.fig -o x.fig -t 9", "--weights", "--weights", "2"),
+    ("simplify arm.fig -o x.fig -t 9", "--parts", "--parts", "list.txt"),
+  )
+  spellings = ["{short} {value}", "{long} {value}", "{long}={value}"]
+  with_tool(() => {
+    write_file("list.txt", "elbow: keep")
+    for first in spellings {
+      for second in spellings {
+        result = run_command("{command} {first} {second}")
+        expect result.exit_code == 2 and result.stdout == ""
+        expect result.stderr.contains("{long} was given twice")
+      }
+    }
+
+    expect read_file_bytes("x.fig") is none
+  })
+}
+
 test "an output that can't be written is an error, with no report" with scenarios {
   with_tool(() => {
     expect run_command("simplify arm.fig -t 1 -o no/out.fig")
