@@ -16,8 +16,13 @@ None.
    output is never left half written.
 8. No point of the written figure follows more joints than `--weights` allows.
 9. A trimmed point keeps its heaviest joints, and never gains one.
+10. Every list that's given is obeyed or refused.
 
 ## Other rules
+**Options**
+- An option that's given twice, in either spelling and even with the same value, exits with 2, with
+  no report. The message has its long name.
+
 **Tolerances**
 - A tolerance is the furthest that a point may be from where the *original* figure has it. So it
   covers all removals and trimming together, and small errors can't pile up past it. Exactly

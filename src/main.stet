@@ -463,7 +463,7 @@ fn main() -> u8 {
     result != 0 and (result == 1) == (failure.trouble == :too_many_joints)
   }
 
-  options = cli.read<Options>("marionette") catch e { return cli.report(e) }
+  options = cli.read<Options>("marionette", reject_repeats: true) catch e { return cli.report(e) }
   run(options.command) catch e {
     return io.report(e.trouble.exit_code, "marionette: {system.unquoted_line(e.message)}")
   }
