@@ -595,6 +595,75 @@ test "a part may use all of its tolerance, which outlasts its joint" with scenar
   })
 }
 
+test "a list's lines may end in CR alone, after a comment too" with scenarios {
+  stdout = """
+    Removed 10 of 24 joints, which leaves 14.
+
+    removed        weights to       mm  used
+    left fingers   left wrist    0.000    0%
+    left toe       left ankle    0.000    0%
+    right toe      right ankle   0.000    0%
+    left elbow     left wrist    0.000    0%
+    waist          chest         2.489   17%
+    right fingers  right wrist   3.120   21%
+    left ankle     left knee     5.520   37%
+    right ankle    right knee    5.520   37%
+    neck           chest         2.000   38%
+    right elbow    right wrist  13.744   92%
+
+    part        allowed      mm
+    head          3.000   1.113
+    (the rest)   15.000  13.744
+
+    differs most at  point  pose         mm
+    right elbow       1106  36 wave  13.744
+    right shoulder    1090  36 wave  10.579
+    left toe          1020  4 walk    5.520
+    right toe         1532  4 walk    5.520
+    left ankle         964  4 walk    3.768
+
+    """
+  with_sample("# The face must read from the stalls.\rjaw: keep\rhead: 3\r", () => {
+    expect run_command("simplify k.fig --out out.fig --tolerance 15 --joints 14 --parts list.txt")
+      == CommandResult { stdout }
+  })
+}
+
+test "a list may mix the three line ends, and a comment may name a joint" with scenarios {
+  stdout = """
+    Removed 10 of 24 joints, which leaves 14.
+
+    removed        weights to       mm  used
+    left fingers   left wrist    0.000    0%
+    left toe       left ankle    0.000    0%
+    right toe      right ankle   0.000    0%
+    left elbow     left wrist    0.000    0%
+    cap            head          3.163    8%
+    neck           chest         2.000   14%
+    waist          chest         2.489   17%
+    right fingers  right wrist   3.120   21%
+    bell           head         15.799   40%
+    jaw            head         10.582   71%
+
+    part        allowed      mm
+    cap          40.000  15.799
+    right knee    6.000   0.000
+    (the rest)   15.000  10.582
+
+    differs most at  point  pose         mm
+    bell               508  4 walk   15.799
+    jaw                376  40 wave  10.582
+    cap                452  12 walk   4.745
+    right fingers     1272  40 wave   3.120
+    waist               88  24 bow    2.489
+
+    """
+  with_sample("# Legs.\rleft ankle: keep\r\n#jaw: keep\n\rcap: 40\rright knee: 6", () => {
+    expect run_command("simplify k.fig --out out.fig --tolerance 15 --joints 14 --parts list.txt")
+      == CommandResult { stdout }
+  })
+}
+
 test "a bad list is refused, with no report and no output" with scenarios {
   (list, why) = each(
     ("# Capitals matter.\nhead: 3\nJaw: keep\n", `line 3, "Jaw: keep": no joint has that name`),
@@ -602,6 +671,7 @@ test "a bad list is refused, with no report and no output" with scenarios {
       "bell: 20\nbell: keep\nhead: 3\nbell: 20\n",
       `line 4, "bell: 20": that name already has a line of this kind`,
     ),
+    ("# Capitals matter.\rhead: 3\r\n\rJaw: keep\r", `line 4, "Jaw: keep": no joint has that name`),
     ("\nhead 3\r\n", `line 2, "head 3": expected NAME: MM or NAME: keep`),
     ("\u{1b}[2J: 3", `line 1, "\x1b[2J: 3": no joint has that name`),
   )
@@ -912,6 +982,34 @@ test "trimming may reach the tolerance, but past it nothing is written" with sce
     expect run_command("simplify arm.fig -o out.fig -t 3.536 -j 3 --weights 1")
       == CommandResult { stdout }
     expect read_file_bytes("out.fig") == figure_file.encode(arm().trimmed(1))
+  })
+}
+
+test "the sample isn't written if trimming takes it past its tolerance" with scenarios {
+  stdout = """
+    Removed 6 of 24 joints, which leaves 18.
+    Trimmed 408 of 1,536 points.
+
+    removed       weights to      mm
+    left fingers  left wrist   0.000
+    left toe      left ankle   0.000
+    right toe     right ankle  0.000
+    left elbow    left wrist   0.000
+    neck          chest        2.000
+    waist         chest        2.489
+
+    differs most at  point  pose         mm
+    hips                64  24 bow   14.542
+    chest             1026  32 wave  11.468
+    waist               72  24 bow   11.462
+    right shoulder    1034  32 wave   9.369
+    neck               256  24 bow    6.599
+
+    """
+  with_sample("", () => {
+    result = run_command("simplify k.fig --out rigid.fig --tolerance 5 --joints 18 --weights 1")
+    expect result.exit_code == 1 and result.stdout == stdout and result.stderr.contains("tolerance")
+    expect read_file_bytes("rigid.fig") is none
   })
 }
 
