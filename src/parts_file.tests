@@ -62,3 +62,42 @@ test "a bad line is refused" {
 test "any text is read, or refused at one of its lines" (list: Text) {
   _ = read(list) catch BadLine(bad) { expect list.lines()[bad.number - 1] == bad.text }
 }
+
+table Ending | text: Str {
+  lf         | "\n"
+  cr         | "\r"
+  cr_lf      | "\r\n"
+}
+
+table Sample  | text: Str {
+  empty       | ""
+  spaces      | " \t"
+  comment     | "#head: keep"
+  keeps_head  | "head: keep"
+  keeps_hand  | "left hand: keep"
+  limits_head | "head: 3"
+  limits_jaw  | "rig:jaw: 1"
+  unknown     | "nobody: 1"
+}
+
+// Returns what's read from a list, or the line that it's refused at.
+fn verdict(list: Str) -> (Parts?, BadLine?) {
+  demands = read(list) catch BadLine(bad) { return (none, bad) }
+  (demands, none)
+}
+
+test "however its lines end, a list is read or refused as it is with LF" (
+  rows: List<(Sample, Ending)>,
+  last: Sample,
+) {
+  var list = "", plain = ""
+  for (line, ending) in rows {
+    list.add(line.text)
+
+    // An LF that comes straight after a CR is part of the same line end.
+    if not (list.ends_with("\r") and ending == :lf) { plain.add("{line.text}\n") }
+    list.add(ending.text)
+  }
+
+  expect verdict(list + last.text) == verdict(plain + last.text)
+}
