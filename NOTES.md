@@ -64,8 +64,10 @@ None.
 - If `--joints` is missed, nothing is trimmed, and the run is as it would be without `--weights`.
 
 **The list of parts**
-- It's UTF-8 text, with lines of `NAME: MM` or `NAME: keep`, in any order. Windows line ends and a
-  byte-order mark are fine. MM is written as for `--tolerance`.
+- It's UTF-8 text, with lines of `NAME: MM` or `NAME: keep`, in any order. A byte-order mark is
+  fine. MM is written as for `--tolerance`.
+- A line ends with LF, CR or CR LF, in any mix, and with nothing else. So a name that has a CR or an
+  LF in it can't be listed.
 - A line splits at its last colon, and spaces and tabs around either half are ignored.
 - A line is skipped if it has only spaces and tabs, or if its very first character is `#`. So a name
   that begins with `#` is written with a space before it.

@@ -30,13 +30,21 @@ fn parse(line: Str) -> Entry {
   :invalid(:bad_tolerance)
 }
 
+// A line ends with LF, CR or CR LF.
+fn lines_of(list: Str) -> List<Text> {
+  claim every line in result { not line.has('\n') and not line.has('\r') }
+
+  plain = list.replace("\r\n", "\n").replace("\r", "\n")
+  plain.lines().map(line => "{line}")
+}
+
 // Fails at the first bad line. `rest` is the tolerance wherever the list gives none.
 pub fn decode(list: Str, original: Figure, rest: Tolerance) -> Parts {
   claim if succeeds { result.rest == rest and result.is_listed }
 
   // No line is ignored.
   claim if succeeds {
-    every text in list.lines() {
+    every text in lines_of(list) {
       match parse(text) {
         :skipped => true
         :keep(name) => result.kept.has(name)
@@ -51,7 +59,7 @@ pub fn decode(list: Str, original: Figure, rest: Tolerance) -> Parts {
   // None is made up, or hidden by another for the same name.
   claim if succeeds {
     every line in result.lines {
-      any text in list.lines() {
+      any text in lines_of(list) {
         parse(text) is :tolerance(name, tolerance)
           and line.name == name
           and line.tolerance == tolerance
@@ -69,7 +77,7 @@ pub fn decode(list: Str, original: Figure, rest: Tolerance) -> Parts {
   for joint in original.joints { _ = joints.add(joint.name) }
 
   var lines = List<Line>(), covered = Set<Text>(), kept = Set<Text>()
-  for at, text in list.lines() {
+  for at, text in lines_of(list) {
     invariant every line in lines { covered.has(line.name) }
 
     match parse(text) {

@@ -60,7 +60,7 @@ test "a bad line is refused" {
 }
 
 test "any text is read, or refused at one of its lines" (list: Text) {
-  _ = read(list) catch BadLine(bad) { expect list.lines()[bad.number - 1] == bad.text }
+  _ = read(list) catch BadLine(bad) { expect lines_of(list)[bad.number - 1] == bad.text }
 }
 
 table Ending | text: Str {
