@@ -57,6 +57,20 @@ pub fn crane(reach: F64) -> Figure {
   )
 }
 
+// A head that nods by some degrees, a jaw that drops, and one point with `weight` on the jaw.
+pub fn talker(nod: F64, drop: F64, height: F64, weight: Int) -> Figure {
+  Figure.new(
+    [joint("head", none, 0.0, true), joint("jaw", 0)],
+    [pose("open", [motion.turned(nod, 0.0, 0.0), motion.shifted(0.0, -drop, 0.0)])],
+    [
+      Point.new(vec3(0.0, height, 0.0), [
+        Influence { joint: 0, weight: 10_000 - weight },
+        Influence { joint: 1, weight },
+      ]),
+    ],
+  )
+}
+
 // Any value of this type makes a valid figure, so tests can generate them.
 pub data Recipe { seed: u32, joint_count: Few, pose_count: PoseCount, point_count: Few }
 pub type Few = Int where 1 <= it <= 7

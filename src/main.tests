@@ -4,7 +4,7 @@ import sim
 import server/scenarios {
   CommandResult, check_all_or_nothing, check_concurrent, read_file_bytes, run_command, write_file,
 }
-import ./builders { Recipe, arm, crane, joint, point, pose }
+import ./builders { Recipe, arm, crane, joint, point, pose, talker }
 import ./model
 import ./motion
 
@@ -182,6 +182,35 @@ test "a removal that the format can't hold is listed as rejected, however cheap"
 
     expect run_command("simplify crane.fig -o out.fig -t 5") == CommandResult { stdout }
     expect joint_names("out.fig") == ["base", "crane", "hook"]
+  })
+}
+
+test "a distance of 1.6665 mm is 1.667 in both tables" with scenarios {
+  stdout = """
+    Removed 1 of 2 joints, which leaves 1.
+
+    removed  weights to     mm
+    jaw      head        1.667
+
+    differs most at  point  pose       mm
+    head                 0  0 open  1.667
+
+    """
+  with_tool(() => {
+    write_file("a.fig", figure_file.encode(talker(0.0, 5.0, 100.0, 3_333)))
+    expect run_command("simplify a.fig -o x.fig -t 5 -j 1") == CommandResult { stdout }
+  })
+}
+
+test "one of 0.6375 mm is rejected at 0.638, and that tolerance allows it" with scenarios {
+  with_tool(() => {
+    write_file("b.fig", figure_file.encode(talker(10.0, 5.0, 500.0, 1_275)))
+    strict = run_command("simplify b.fig -o x.fig -t 0.637 -j 1")
+    expect strict.exit_code == 1
+    expect strict.stdout.contains("rejected  weights to     mm\njaw       head        0.638\n")
+
+    loose = run_command("simplify b.fig -o x.fig -t 0.638 -j 1")
+    expect loose.exit_code == 0 and loose.stdout.split_text("0.638\n").size == 3
   })
 }
 
