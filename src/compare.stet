@@ -16,6 +16,11 @@ pub fn to_distance(millimeters: F64) -> Distance {
     (F64(result.units) / 1000.0 - millimeters).abs() <= 0.000502
   }
 
+  // A half goes up even if arithmetic left it a little short, but what's plainly less doesn't.
+  claim if 0.0 <= millimeters <= 1e6 {
+    -0.499995 < F64(result.units) - millimeters * 1000.0 < 0.50002
+  }
+
   thousandths = (millimeters * 1000.0).round().to_int()
     else panic("the format's limits keep every distance under 1e15 mm")
   Distance.units(thousandths)

@@ -1,4 +1,4 @@
-import ./builders { Recipe, arm, joint, point, pose }
+import ./builders { Recipe, arm, joint, point, pose, talker }
 import ./figure { Point }
 import ./model
 import ./motion
@@ -149,4 +149,30 @@ test "the count of trimmed points may be 0, of one point, or in the thousands" {
   original = Figure.new(arm().joints, arm().poses, List.filled(count, arm().points[1]))
   outcome = simplifier.simplify(original, parts.uniform(0), 3).trimmed_to(limit)
   expect headline(original, outcome) == "Removed 0 of 3 joints, which leaves 3.\n{line}\n"
+}
+
+type Thousandths = Int where 1 <= it <= 50_000
+type Height = Int where -1_000_000 <= it <= 1_000_000
+
+test "a distance has one number, in every table and against its tolerance, and a half goes up" (
+  nod: i8,
+  drop: Thousandths,
+  height: Height,
+) {
+  // With these weights, many distances are on a half, and some are only 1e-7 mm from one.
+  weight = each(5_000, 2_500, 1_275, 3_333, 4_999, 5_001)
+  original = talker(F64(nod), F64(drop) / 1000.0, F64(height), weight)
+  exact = compare.Distance.units((drop * weight + 5_000) / 10_000)
+
+  demands = parts.uniform(exact)
+  outcome = simplifier.simplify(original, demands, 1)
+  expect outcome.removed.map(row => (row.distance, row.share.distance)) == [(exact, exact)]
+  expect worst_of_lines(original, outcome.figure, demands) == [exact]
+  if exact == 0 { return }
+
+  expect worst_parts(original, outcome.figure).map(row => row.distance) == [exact]
+  expect not compare.is_within(original, outcome.figure, [exact - 0.001])
+  expect simplifier.simplify(original, parts.uniform(exact - 0.001), 1).rejected
+      .map(row => row.distance)
+    == [exact]
 }
