@@ -17,6 +17,7 @@ None.
 8. No point of the written figure follows more joints than `--weights` allows.
 9. A trimmed point keeps its heaviest joints, and never gains one.
 10. Every list that's given is obeyed or refused.
+11. One distance has one number, as far as the arithmetic allows. README.md says how far that is.
 
 ## Other rules
 **Options**
@@ -27,8 +28,8 @@ None.
 - A tolerance is the furthest that a point may be from where the *original* figure has it. So it
   covers all removals and trimming together, and small errors can't pile up past it. Exactly
   reaching it is allowed.
-- Distances are rounded to 0.001 mm before they're compared. So a point may pass its tolerance by up
-  to 0.0005 mm, and a tolerance of 0 isn't strictly lossless.
+- Distances are rounded to 0.001 mm before they're compared or printed, and a half rounds up. So a
+  point may pass its tolerance by less than 0.0005 mm, and a tolerance of 0 isn't strictly lossless.
 - A tolerance line covers its joint and all that hangs below it in the original. The nearest one
   above wins, whether it's tighter or looser, and `--tolerance` covers the rest.
 - A point has the tolerance of its part: the original joint with most of its weight, or the first of

@@ -10,6 +10,11 @@ pub type Distance = Decimal(3)
 
 pub data Difference { point: Size, pose: Size, distance: Distance }
 
+// Round numbers often put a distance on half a thousandth, and two ways of working it out then land
+// a hair to either side. This many millimeters is more than that hair in a figure of up to 1 km,
+// but less than the smallest weight makes of a shift of 0.001 mm.
+const slack = 1e-8
+
 pub fn to_distance(millimeters: F64) -> Distance {
   claim if not (millimeters < 0.0) { result >= 0 }
   claim if 0.0 <= millimeters <= 1e9 {
@@ -21,7 +26,7 @@ pub fn to_distance(millimeters: F64) -> Distance {
     -0.499995 < F64(result.units) - millimeters * 1000.0 < 0.50002
   }
 
-  thousandths = (millimeters * 1000.0).round().to_int()
+  thousandths = ((millimeters + slack) * 1000.0).round().to_int()
     else panic("the format's limits keep every distance under 1e15 mm")
   Distance.units(thousandths)
 }
