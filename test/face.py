@@ -26,14 +26,23 @@ def turn(liveliness):
     return [*axis, (1 - sum(part * part for part in axis)) ** 0.5, 0, 0, 0]
 
 
-def face():
-    joints = [("body", player.NO_PARENT, True, vector(0)), ("head", 0, False, vector(0))]
-    joints += [(f"f{i}", 1, False, vector(50)) for i in range(200)]
-    poses = [
-        ("", [turn(0), turn(0.5)] + [turn(0.01) for _ in range(200)]) for _ in range(pose_count)
-    ]
-    points = [(vector(60), [(1, 6000), (2 + rng.randrange(200), 4000)]) for _ in range(point_count)]
+def face(heads=1, moves=lambda pose, joint: True, head_weight=lambda: 6000):
+    joints = [("body", player.NO_PARENT, True, vector(0))] + [("head", 0, False, vector(0))] * heads
+    joints += [(f"f{i}", 1 + i % heads, False, vector(50)) for i in range(200)]
+    poses = []
+    for pose in range(pose_count):
+        small = [turn(0.01 if moves(pose, joint) else 0) for joint in range(200)]
+        poses.append(("", [turn(0)] + [turn(0.5) for _ in range(heads)] + small))
+    points = []
+    for point in range(point_count):
+        joint, weight = 1 + heads + point % 200, head_weight()
+        points.append((vector(60), [(joints[joint][1], weight), (joint, 10_000 - weight)]))
     return joints, poses, points
+
+
+def has_own_pose(pose, joint):
+    """The first half of the poses are at rest, and each joint moves in just one of the others."""
+    return pose == pose_count - 1 - joint % (pose_count // 2)
 
 
 def cpu_seconds(*options):
@@ -50,7 +59,14 @@ def check(title, figure, *options):
     free = cpu_seconds("-o", "free.fig", *options)
     print(f"{title}: {free:.1f} s, or {kept:.1f} s with the head kept", flush=True)
     assert Path("free.fig").read_bytes() == Path("kept.fig").read_bytes(), title
-    assert free <= 2 * kept, title
+    return free <= 2 * kept
 
 
-check("a face", face(), "-t", "5", "-j", "20")
+limit = ["-t", "5", "-j", "20"]
+assert all([
+    check("a face", face(), *limit),
+    check("a face, hair, a beard and a skirt", face(heads=4), *limit),
+    check("a pose for each expression", face(moves=has_own_pose), "-t", "5", "-j", "120"),
+    check("uneven weights", face(head_weight=lambda: rng.randrange(6000, 10_000)), *limit),
+    check("a run that ends in rejections", face(), "-t", "1.1"),
+])
