@@ -126,6 +126,44 @@ pub fn Recipe.figure(self) -> Figure {
   Figure.new(joints, poses, List.filled_by(@point_count, _ => any_point(edit rng, @joint_count)))
 }
 
+// A figure with one or two joints that have many children, and enough points for a quick ranking to
+// make estimates. If it's `blocky`, joints only shift by whole millimeters, so many costs tie.
+pub fn Recipe.crowd(self, blocky: Bool) -> Figure {
+  var rng = random.new(u64(@seed))
+  (count, hubs) = (32 + @joint_count, 2 + rng.below(2))
+  joints = List.filled_by(count, at => Joint {
+    name: "joint {at}",
+    parent: if at == 0 {
+      none
+    } else {
+      if at < hubs { rng.below(at) } else { 1 + at % (hubs - 1) }
+    },
+    has_string: at >= hubs and rng.below(8) == 0,
+    pivot: any_vector(edit rng, 100.0),
+  })
+
+  liveliness = List.filled_by(count, _ => [0.0, 0.5, 0.5, 3.0][rng.below(4)])
+  poses = List.filled_by(1 + @pose_count % 3, _ => {
+    pose("", liveliness.map(amount => {
+      if blocky {
+        motion.shifted(F64(rng.below(3)), 0.0, 0.0)
+      } else {
+        any_motion(edit rng, amount)
+      }
+    }))
+  })
+
+  points = List.filled_by(300 * hubs - 500 + 10 * @point_count, _ => {
+    weight = 1_000 + 2_000 * rng.below(5)
+    Point.new(any_vector(edit rng, 100.0), [
+      Influence { joint: 1 + rng.below(hubs - 1), weight },
+      Influence { joint: hubs + rng.below(count - hubs), weight: 10_000 - weight },
+    ])
+  })
+
+  Figure.new(joints, poses, points)
+}
+
 // The tolerances suit the joints' liveliness, and are few, so that some are equal.
 fn any_tolerance(edit rng: random.Rng) -> Tolerance {
   choices: [Tolerance; 7] = [0, 0.001, 1, 3, 10, 100, 1_000]

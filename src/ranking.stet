@@ -1,14 +1,25 @@
 // Works out what each possible removal would cost, without making any of them.
 import parallel
 import ./compare { Distance }
-import ./figure { Figure }
+import ./figure { Figure, Point }
 import ./parts { Tolerance }
 import ./playback
 import ./shares { Share }
 
 // `distance` is how far from the original the removed joint's points would then get, at worst, and
-// `share` is the most that any of them would use of its own tolerance.
-pub data Candidate { joint: Size, heir: Size, distance: Distance, share: Share }
+// `share` is the most that any of them would use of its own tolerance. An estimate was tried on
+// only some of those points, so it may be too low, but never too high.
+pub data Candidate {
+  joint: Size,
+  heir: Size,
+  distance: Distance,
+  share: Share,
+  is_estimate: Bool = false,
+}
+
+// Trying every point on every heir is slow for a joint with many of both, such as a head. A quick
+// ranking settles for estimates of such a joint's removals, unless they come first.
+pub type Effort = quick | full
 
 // A point's squared distance from the original in one pose, and its tolerance.
 data Stray { square: F64 = 0.0, tolerance: Tolerance = 0 }
@@ -19,7 +30,7 @@ fn Stray.share(self) -> Share {
 
 // The worst that one removal has done so far: its largest squared distance, and the stray with the
 // largest share. Those may be from different points.
-data Worst { square: F64 = 0.0, strained: Stray = Stray {} }
+data Worst { square: F64 = 0.0, strained: Stray = Stray {}, is_estimate: Bool = false }
 
 // A stray that's no further and no tighter can't be worse, which saves working out its share.
 fn Worst.covers(self, stray: Stray) -> Bool {
@@ -38,6 +49,13 @@ fn Worst.merge(edit self, other: Worst) {
 
 // How many parts the poses are split into, for the cores to share.
 const part_count = 16
+
+// A trial is one point tried on one heir. Placing a joint in a pose is about as much work as 8.
+const trials_per_joint = 8
+
+// Estimates take extra passes over the poses, so a joint only gets them if its trials are this many
+// times the rest of the work of a pass.
+const min_payoff = 4
 
 // The smaller share goes first, and then the smaller distance. In a tie, weights go to a parent
 // before a child, which keeps the joint that really bends. Then the file's order decides.
@@ -65,6 +83,7 @@ pub fn rank(
   current: Figure,
   tolerances: [Tolerance],
   kept: Set<Text>,
+  effort: Effort = :full,
 ) -> List<Candidate> {
   require compare.is_comparable(original, current), tolerances.size == original.points.size
 
@@ -88,21 +107,156 @@ pub fn rank(
     if kept.has(joint.name) { heirs[at].clear() }
   }
 
-  worst = parallel.fold(
+  samples = if effort == :quick { choose_samples(current, heirs) } else { Map<Size, List<Size>>() }
+  var worst = survey(original, current, tolerances, heirs, samples)
+  var batch = 4
+  loop {
+    var candidates = in_file_order(heirs, worst)
+    candidates.sort_with((a, b) => is_better(a, b))
+    doubts = doubtful(candidates, batch)
+    if doubts.is_empty() { return candidates }
+
+    // Measuring the best few often shows that the rest don't matter.
+    settle(original, current, tolerances, doubts, heirs, edit worst)
+    batch *= 4
+  }
+}
+
+// Returns the estimates that could be the next removal, or if there's none within its tolerances,
+// their joint's best. They're grouped by joint, and there are at most `batch` for each.
+fn doubtful(ranked: [Candidate], batch: Int) -> Map<Size, List<Size>> {
+  var doubts = Map<Size, List<Size>>(), settled = Set<Size>()
+  for candidate in ranked {
+    if not candidate.is_estimate {
+      if not candidate.share.is_too_much() { break }
+      _ = settled.add(candidate.joint)
+    } else if not settled.has(candidate.joint) {
+      edit choices = doubts.get_or_insert(candidate.joint, [])
+      if choices.size < batch { choices.push(candidate.heir) }
+    }
+  }
+
+  doubts
+}
+
+// Replaces the estimates for these joints and heirs with their true costs.
+fn settle(
+  original: Figure,
+  current: Figure,
+  tolerances: [Tolerance],
+  doubts: Map<Size, List<Size>>,
+  heirs: [List<Size>],
+  edit worst: [List<Worst>],
+) {
+  var chosen = List.filled(heirs.size, List<Size>())
+  for joint, choices in doubts { chosen[joint] = choices }
+
+  for joint, row in measure(original, current, tolerances, chosen, followers(current, chosen)) {
+    for at, exact in row {
+      worst[joint][heirs[joint].partition_point(heir => heir < chosen[joint][at])] = exact
+    }
+  }
+}
+
+// Measures every removal, but tries a joint that has a sample on just those points.
+fn survey(
+  original: Figure,
+  current: Figure,
+  tolerances: [Tolerance],
+  heirs: [List<Size>],
+  samples: Map<Size, List<Size>>,
+) -> List<List<Worst>> {
+  if samples.is_empty() {
+    return measure(original, current, tolerances, heirs, followers(current, heirs))
+  }
+
+  var plain: List<List<Size>> = copy heirs
+  var crowded = List.filled(heirs.size, List<Size>())
+  for joint, _ in samples { swap(edit plain[joint], edit crowded[joint]) }
+
+  var worst = measure(original, current, tolerances, plain, followers(current, plain))
+  sampled = Set.of(samples.values().join([])).keys()
+  estimates = measure(original, current, tolerances, crowded, sampled)
+  for joint, _ in samples {
+    worst[joint] = estimates[joint].map(found => Worst { ..found, is_estimate: true })
+  }
+
+  worst
+}
+
+// Returns some of the points of each joint whose removals are worth estimating. Trying them on all
+// its heirs is about as much work as trying all its points on one, or as placing the joints, if
+// that's more.
+fn choose_samples(current: Figure, heirs: [List<Size>]) -> Map<Size, List<Size>> {
+  var crowds = Map<Size, List<Size>>()
+  for index, point in current.points {
+    for influence in point.influences {
+      if heirs[influence.joint].size > min_payoff {
+        crowds.get_or_insert(influence.joint, []).push(index)
+      }
+    }
+  }
+
+  var samples = Map<Size, List<Size>>()
+  for joint, points in crowds {
+    trials = points.size * heirs[joint].size
+    placing = trials_per_joint * current.joints.size
+    locating = points.sum(index => current.points[index].influences.size)
+    if trials < min_payoff * (placing + locating) { continue }
+
+    samples[joint] = points.chunks(trials / max(points.size, placing)).map(run => {
+      run.max_by(index => leverage(current.points[index], joint, current))
+        else panic("a chunk isn't empty")
+    })
+  }
+
+  samples
+}
+
+// A point with much weight on a joint, and far from its pivot, is likely to miss that joint most.
+fn leverage(point: Point, joint: Size, current: Figure) -> F64 {
+  F64(point.weight_on(joint)) * (point.position - current.joints[joint].pivot).length()
+}
+
+// Returns the points that follow a joint that has heirs.
+fn followers(current: Figure, heirs: [List<Size>]) -> List<Size> {
+  var points = List<Size>()
+  for index, point in current.points {
+    if point.influences.any(influence => not heirs[influence.joint].is_empty()) {
+      points.push(index)
+    }
+  }
+
+  points
+}
+
+// Returns the worst that giving each joint's weights to each of its `heirs` does to these points.
+fn measure(
+  original: Figure,
+  current: Figure,
+  tolerances: [Tolerance],
+  heirs: [List<Size>],
+  points: [Size],
+) -> List<List<Worst>> {
+  parallel.fold(
     current.poses.size,
     part_count,
     heirs.map(choices => List.filled(choices.size, Worst {})),
-    (edit so_far, pose) => try_pose(original, current, tolerances, pose, heirs, edit so_far),
+    (edit so_far, pose) => try_pose(
+      original,
+      current,
+      tolerances,
+      pose,
+      heirs,
+      points,
+      edit so_far,
+    ),
     (edit so_far, take later) => {
       for joint, row in later {
         for at, other in row { so_far[joint][at].merge(other) }
       }
     },
   )
-
-  var candidates = in_file_order(heirs, worst)
-  candidates.sort_with((a, b) => is_better(a, b))
-  candidates
 }
 
 fn is_better(a: Candidate, b: Candidate) -> Bool {
@@ -149,6 +303,7 @@ fn in_file_order(heirs: [List<Size>], worst: [List<Worst>]) -> List<Candidate> {
         heir,
         distance: compare.to_distance(worst[joint][at].square.sqrt()),
         share: worst[joint][at].strained.share(),
+        is_estimate: worst[joint][at].is_estimate,
       })
     }
   }
@@ -173,12 +328,14 @@ fn try_pose(
   tolerances: [Tolerance],
   pose: Int,
   heirs: [List<Size>],
+  points: [Size],
   edit worst: [List<Worst>],
 ) {
   wanted = playback.placements(original, pose)
   placed = playback.placements(current, pose)
   var uncovered = List<(Size, Size, Stray)>()
-  for index, point in current.points {
+  for index in points {
+    point = current.points[index]
     gap = playback.locate(point, placed) - playback.locate(original.points[index], wanted)
     tolerance = tolerances[index]
     for influence in point.influences {

@@ -132,3 +132,33 @@ test "each cost is what the removal really does, after earlier removals too" (
     current = current.without(worst.joint, worst.heir) else panic("these figures are small")
   }
 }
+
+test "a quick ranking has true costs where they're needed, and its estimates are never too high" (
+  recipe: Recipe,
+  blocky: Bool,
+  seed: u32,
+) {
+  (crowd, demands) = (recipe.crowd(blocky), recipe.parts(seed))
+  full = rank(crowd, crowd, demands.tolerances(crowd), demands.kept, :full)
+  quick = rank(crowd, crowd, demands.tolerances(crowd), demands.kept, :quick)
+  expect quick.size == full.size and quick.first() == full.first()
+
+  var seen = Set<Size>()
+  for exact in full {
+    found = quick.first_where(other => other.joint == exact.joint and other.heir == exact.heir)
+      else panic("a removal is missing")
+    expect not exact.is_estimate and (found.is_estimate or found == exact)
+    expect found.distance <= exact.distance and not exact.share.is_below(found.share)
+    if seen.add(exact.joint) and full[0].share.is_too_much() {
+      expect quick.first_where(other => other.joint == exact.joint) == exact
+    }
+  }
+}
+
+test "those rankings do make estimates, and leave some unsettled" {
+  crowd =
+    Recipe { seed: u32(each(0..10)), joint_count: 1, pose_count: 2, point_count: 1 }.crowd(false)
+  expect not choose_samples(crowd, crowd.all_heirs()).is_empty()
+  expect rank(crowd, crowd, uniform(100).tolerances(crowd), Set(), :quick)
+    .any(found => found.is_estimate)
+}

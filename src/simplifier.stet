@@ -4,7 +4,7 @@ import ./compare { Distance }
 import ./figure { Figure, JointLimit, Name }
 import ./lineage
 import ./parts { Parts, Tolerance }
-import ./ranking { Candidate }
+import ./ranking { Candidate, Effort }
 import ./shares { Share }
 
 pub data Removal { joint: Name, heir: Name, distance: Distance, share: Share }
@@ -18,9 +18,10 @@ pub data Outcome {
   trimmed: Size? = none,  // how many points were trimmed, if there was a limit to trim them to
   steps: ProofOnly<List<Step>> = proof_only([]),  // what each of `removed` did
   origins: ProofOnly<List<Int>> = proof_only([]),  // each remaining joint's number in the original
+  effort: ProofOnly<Effort> = proof_only(:full),  // that of the ranking that `rejected` comes from
 }
 
-pub spec data Step { before: Figure, chosen: Candidate, after: Figure }
+pub spec data Step { before: Figure, effort: Effort, chosen: Candidate, after: Figure }
 
 // A removal is rejected if its share is too much, if the format can't hold it, or if it takes any
 // point past its own tolerance.
@@ -44,13 +45,15 @@ spec fn is_best(original: Figure, step: Step, demands: Parts) -> Bool {
     and step.before.allows(step.chosen.joint, step.chosen.heir)
     and figure.is_removal(step.before, step.after, step.chosen.joint, step.chosen.heir)
     and not step.chosen.share.is_too_much()
-    and ranking.rank(original, step.before, demands.tolerances(original), demands.kept)
+    and not step.chosen.is_estimate
+    and ranking.rank(original, step.before, demands.tolerances(original), demands.kept, step.effort)
       .has(step.chosen)
     and every other in ranking.rank(
       original,
       step.before,
       demands.tolerances(original),
       demands.kept,
+      step.effort,
     ) {
       if ranking.goes_before(other, step.chosen) {
         is_rejected(original, step.before, other, demands.tolerances(original))
@@ -103,12 +106,13 @@ pub fn simplify(original: Figure, demands: Parts, limit: JointLimit) -> Outcome 
       result.figure,
       demands.tolerances(original),
       demands.kept,
+      result.effort,
     ) {
       is_rejected(original, result.figure, candidate, demands.tolerances(original))
     }
 
   tolerances = demands.tolerances(original)
-  var current = copy original, removed = List<Removal>()
+  var current = copy original, removed = List<Removal>(), effort = Effort.quick
   spec var steps: [Step] = []
   spec var origins = range_list(0, original.joints.size)
   proof lineage.descends_from_itself(original)
@@ -117,20 +121,33 @@ pub fn simplify(original: Figure, demands: Parts, limit: JointLimit) -> Outcome 
     invariant leads(original, steps, current) and steps.size == removed.size
     invariant every step in steps { is_best(original, step, demands) }
 
-    candidates = ranking.rank(original, current, tolerances, demands.kept)
+    // No estimate is acted on or reported. One only comes up if a removal is rejected though its
+    // share is fine, which takes a very odd figure, so then the rest of the run does without them.
+    candidates = ranking.rank(original, current, tolerances, demands.kept, effort)
     (chosen, smaller) = first_accepted(original, current, candidates, tolerances) else {
-      rejected = best_of_each_joint(current, candidates)
+      rejected = best_of_each_joint(candidates)
+      if rejected.any(candidate => candidate.is_estimate) {
+        effort = :full
+        continue
+      }
+
       return Outcome {
         figure: current,
         removed,
-        rejected,
+        rejected: rejected.map(candidate => named(current, candidate)),
         steps: proof_only(steps),
         origins: proof_only(origins),
+        effort: proof_only(effort),
       }
     }
 
+    if chosen.is_estimate {
+      effort = :full
+      continue
+    }
+
     removed.push(named(current, chosen))
-    spec step = Step { before: current, chosen, after: smaller }
+    spec step = Step { before: current, effort, chosen, after: smaller }
     prove is_best(original, step, demands)
     spec steps = steps + [step]
     proof lineage.descends_after_removal(
@@ -204,10 +221,12 @@ fn first_accepted(
   none
 }
 
-fn best_of_each_joint(current: Figure, candidates: [Candidate]) -> List<Removal> {
-  var seen = Set<Size>(), best = List<Removal>()
+fn best_of_each_joint(candidates: [Candidate]) -> List<Candidate> {
+  claim every candidate in result { candidates.has(candidate) }
+
+  var seen = Set<Size>(), best = List<Candidate>()
   for candidate in candidates {
-    if seen.add(candidate.joint) { best.push(named(current, candidate)) }
+    if seen.add(candidate.joint) { best.push(candidate) }
   }
 
   best

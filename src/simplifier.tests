@@ -231,3 +231,37 @@ test "a point is trimmed by the weights that it has after the removals" {
   expect outcome.trimmed_to(2).trimmed == 0 and outcome.trimmed_to(none).trimmed is none
   expect outcome.trimmed_to(each(2, none)).figure == outcome.figure
 }
+
+// Removes joints by a full ranking at every step, and expects `simplify` to do just the same.
+fn check_against_full_ranking(original: Figure, demands: Parts) {
+  tolerances = demands.tolerances(original)
+  var current = copy original, removed = List<Removal>()
+  loop {
+    candidates = ranking.rank(original, current, tolerances, demands.kept, :full)
+    (chosen, smaller) = first_accepted(original, current, candidates, tolerances) else {
+      outcome = simplify(original, demands, 1)
+      expect outcome.removed == removed and outcome.figure == current
+      expect outcome.rejected == best_of_each_joint(candidates).map(best => named(current, best))
+      return
+    }
+
+    removed.push(named(current, chosen))
+    current = smaller
+  }
+}
+
+test "estimates change no removal, rejection or cost" (recipe: Recipe, blocky: Bool, seed: u32) {
+  check_against_full_ranking(recipe.crowd(blocky), recipe.parts(seed))
+}
+
+test "nor do they after a removal that the format can't hold" {
+  // The crane's removal comes first and is rejected. The head's is next, or is rejected too, and an
+  // estimate of it would miss the one point that follows it in full.
+  far = crane(5e8 + 1.0)
+  joints = far.joints[..3] + [joint("head", 0)] + List.filled(20, joint("hair", 3, 0.0, true))
+  lifts = List.filled_by(21, at => shifted(0.0, 2.0 + F64(at), 0.0))
+  var points = List.filled(100, point(0.0, [(0, 9_000), (3, 1_000)]))
+  points[each(0..21)] = point(0.0, [(3, 10_000)])
+  original = Figure.new(joints, [pose("", far.poses[1].motions[..3] + lifts)], points)
+  check_against_full_ranking(original, uniform(each(0.1, 1, 5)))
+}

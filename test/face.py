@@ -68,5 +68,5 @@ assert all([
     check("a face, hair, a beard and a skirt", face(heads=4), *limit),
     check("a pose for each expression", face(moves=has_own_pose), "-t", "5", "-j", "120"),
     check("uneven weights", face(head_weight=lambda: rng.randrange(6000, 10_000)), *limit),
-    check("a run that ends in rejections", face(), "-t", "1.1"),
+    check("a run that ends in rejections", face(), "-t", "1.3"),
 ])
