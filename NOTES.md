@@ -12,8 +12,8 @@ None.
 5. The joints that remain move just as they did, and no pose or point is lost.
 6. The report says truly where the written figure differs most, and its table of parts gives that
    figure's true worst distances.
-7. A run never saves over, or prints its report into, the original or the list that it names, and the
-   output is never left half written.
+7. A run never saves over, or prints its report into, the original or the list that it names, and
+   the output is never left half written.
 8. No point of the written figure follows more joints than `--weights` allows.
 9. A trimmed point keeps its heaviest joints, and never gains one.
 10. Every list that's given is obeyed or refused.
@@ -101,7 +101,7 @@ None.
   as usual 1 if a limit was missed. That goes for `sample` too.
 - Giving that file new permissions, times or another name counts as changing it. Reading it doesn't,
   and if it's removed, the figure is saved.
-- `simplify` refuses an `--out` that's the file or pipe that its report goes to, as `/dev/stdout` is.
-  A terminal or `/dev/null` may take both.
+- `simplify` refuses an `--out` that's the file or pipe that its report goes to, as `/dev/stdout`
+  is. A terminal or `/dev/null` may take both.
 - If standard output is the figure or the list that's to be read, by any name or link, `simplify`
   and `show` say so and exit with 2 before reading either. A terminal or `/dev/null` may be both.

@@ -27,7 +27,7 @@ Build it with `stet build -o marionette`, and try it on the sample:
 `./marionette show touring.fig` then lists the joints that remain.
 
 - `--tolerance` is how many millimeters any point may stray from the original in any recorded pose.
-  Distances are measured to the nearest 0.001 mm.
+  Distances are measured to the nearest 0.001 mm, and a half rounds up.
 - `--joints` is the player's limit, and removal stops there. Without it, removal goes on until the
   tolerance allows no more. A `rejected` table then says what each further removal would cost.
 - `--weights` is the player's limit on how many joints one point follows. See below.
@@ -36,7 +36,7 @@ Build it with `stet build -o marionette`, and try it on the sample:
   exist.
 - The exit code is 1 if a limit wasn't met and so nothing was written, 2 for a bad option or
   input, and 3 if the figure or the report couldn't be written. A missed limit is 1 even if its
-  report is lost too.
+  report is lost too. An option that's given twice is a bad option.
 
 To say what the audience watches, give `--parts` a list. A number is the tolerance for that joint
 and all that hangs below it, in place of `--tolerance`, and `keep` means that it's never removed.
@@ -79,19 +79,58 @@ The tolerances cover trimming too. With `-t 5`, that run writes nothing and exit
 report shows the 14.542 mm that trimming would cost. Removals leave no room for trimming, so a
 figure with more joints may fit where a smaller one doesn't.
 
+## What keeps your files safe
+Two guards protect the original and the list. Each gives a message, no report and exit code 2.
+
+**The figure isn't saved over them.** `--out` can't be either of them, by any name or link. And an
+ordinary file that has appeared at `--out` since the run began, or been replaced or changed there,
+is left alone, even if it's another run's output. An older output that nobody touched is replaced.
+- An original or a list that's piped in, as by `cat k.fig |`, is a file that the run knows nothing
+  of. If it's also `--out`, it's replaced like any older output.
+- The last look at `--out` comes just before the save. If an older output or a link is there, a file
+  that takes its place during the save itself is lost. If the name was free, that file is spared
+  too, except on the few disks that have neither links nor a rename that refuses to replace.
+- A change is seen by the file's identity, size and times. So one that keeps the size can be missed
+  if it comes within a tick of the disk's clock of the change before: a few milliseconds, or 2 s on
+  FAT.
+
+**The report isn't printed into them.** `simplify` and `show` refuse to start if standard output is
+the figure or the list, by any name or link. A terminal or `/dev/null` is fine.
+- With `> k.fig`, the shell empties the file before the program starts. Only `>>` leaves it whole.
+- Standard error isn't guarded. With `2>> k.fig` or `>> k.fig 2>&1`, any message goes into the
+  file, even this guard's own. Nor is `--help`.
+- A file behind a pipe isn't recognized, whether it's piped in or the report is passed on to it, as
+  by `| tee -a k.fig`.
+- The check is made once, before reading, and needs `/dev/stdout` to lead to standard output.
+
+## Rounding
+A distance is worked out in floating point, and in more than one way. So that a half always rounds
+up, anything up to 0.00000001 mm short of a half counts as one. That's more than the arithmetic's
+error, unless a figure reaches about 1 km from its origin, or less along a very long chain of
+joints. Beyond that, a half may go either way.
+
+A distance that's within that error of 0.00000001 mm short of a half can also still get two numbers,
+0.001 apart, or be rejected at its own cost. That takes digits that round numbers don't have.
+
+## Speed
 Time grows with joints removed × poses × (points + joints), where a point counts once for each heir
 of each joint that it follows. On four cores, taking 50 joints from a figure with 200 poses and
 10,000 points takes 2 to 3 s, and taking 160 from one with 500 and 50,000 takes 95 s. Taking nearly
 all of 8,000 joints takes 19 s, even with one pose and one point. Trimming a million points with 500
 poses adds about 1 s.
 
+A joint with many children, such as a head, counts far less. Its removals are first estimated from a
+sample of its points, and only measured in full if they might come first or be reported. That
+changes no result. A face with 200 joints, 500 poses and 30,000 points takes about a fifth longer
+than it does with `head: keep`. The saving shrinks if the sample misses the few points that matter.
+
 ## What's proved
 The rules below share three gaps:
 - The geometry is only tested: playing a pose, measuring a distance, and folding two motions into
   one. So is reading the options and the figure's bytes.
 - Working out a removal's cost and share is only tested, including which points, poses and
-  tolerances go into them. A slip there could choose a worse removal or stop too soon, but couldn't
-  get a figure saved that's measured past a tolerance.
+  tolerances go into them, and that an estimate is never too high. A slip there could choose a worse
+  removal or stop too soon, but couldn't get a figure saved that's measured past a tolerance.
 - Nothing proves that a run finishes, or how soon.
 
 **Every figure that's read or made**
@@ -102,6 +141,7 @@ The rules below share three gaps:
 - A list that's accepted has no malformed line, and every `keep` and tolerance in it is used. No
   other tolerance is added, and no name has two. That no other joint is kept is only tested, and so
   is making sense of a single line, such as whether it's a comment.
+- No line runs on past a CR or an LF. That the lines hold all the rest of the text is only tested.
 - A point's tolerance is that of the nearest line at or above its part in the original, or else
   `--tolerance`. Its part is the joint with most of its weight, and the first in a tie.
 
@@ -111,8 +151,9 @@ The rules below share three gaps:
   rest, is unchanged.
 - In each pose, the removed joint's motion is folded into each of its children's. Every other
   motion is unchanged.
-- Of all the allowed removals that aren't rejected, it has the smallest share. Shares are compared
-  exactly, and ties are settled as NOTES.md says.
+- Of all the allowed removals that aren't rejected, it has the smallest share. Its own is measured
+  in full, and the others' may be estimates. Shares are compared exactly, and ties are settled as
+  NOTES.md says.
 - A removal is only rejected if its share is over 100%, if its motion can't be folded into a
   child's, or if some point is measured past its own tolerance.
 
@@ -147,14 +188,23 @@ The rules below share three gaps:
   rest. No point that takes its tolerance from a row differs by more than the row says, in any pose,
   and one of them differs by just that much, unless it says 0.
 
+**Rounding**
+- Up to 1 km, a length that's a half, or at most 0.000000004 mm short of one, is rounded up. One
+  that's 0.00000002 mm short or more is rounded down. That the arithmetic comes that close is only
+  tested.
+
 **Files**
 - A run changes at most one file, the one that `--out` names, by one all-or-nothing save. `show`
   changes none. A device, such as `/dev/stdout`, is written directly, so it may get only a part.
 - Once it has simplified, `simplify` only saves after finding that `--out` isn't the file that the
-  input's path or the list's path then leads to. That doesn't cover a file that's been moved during
-  the run or is piped in, or a link that's made during the save itself.
+  input's path or the list's path then leads to.
+- It looks at `--out` before it reads anything, and again just before a save that could replace a
+  file. It only goes on if the second look finds no ordinary file, or the same as the first. Which
+  changes a look can see is only tested.
 - It also checks that `--out` isn't where the report is printed, unless that's a device such as a
   terminal.
+- No figure or list is read without a check that it isn't where the report is printed, or is such a
+  device.
 
 **Exit codes**
 - If `simplify` or `sample` is run and exits with 0, its save succeeded. Exit code 1 means that no
@@ -173,14 +223,19 @@ The rules below share three gaps:
 - That folding leaves the other joints moving as they did, and is only refused if a shift would be
   out of range.
 - That each removal's cost and share are what it really does to the joint's points, at worst.
+- That estimates change no removal, rejection or cost, and that a joint with many children at most
+  doubles a run's time, in five kinds of figure.
+- That a distance has the same number in every table and against its tolerance, on figures of round
+  numbers.
 - Which of a trimmed point's weights are rounded up, against two independent models.
 - The report's `Removed` and `Trimmed` lines, its `removed` and `rejected` tables, its layout, and
   what `show` prints.
 - How a line of the list is read, which line is reported as bad, and what a missed limit is blamed
   on.
-- That a good command or list is accepted, and which failures exit with 2 and which with 3.
+- That a good command or list is accepted, that an option that's given twice isn't, and which
+  failures exit with 2 and which with 3.
 - The file's layout and limits, and refusing damaged files.
-- That a symbolic or hard link to the input or the list is recognized as that file, and so is the
-  file itself if it's moved to `--out` during the run. If it's also changed during the run, it's
-  overwritten: see bug 1 in REVIEWS.md.
+- That a symbolic or hard link to the input or the list is recognized as that file.
+- That a file that's moved, written or linked to `--out` during the run is left alone, and that an
+  older output that's only read is still replaced.
 - That a kill, a power loss or a second run leaves the old output or the new one, and never a part.

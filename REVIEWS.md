@@ -1,4 +1,6 @@
 # Reviews
+Bugs 1 to 4 and gap 13 have since been fixed, and so has gap 3, except that `#1: keep` is still a
+comment.
 
 ## 2027-01-09, at 013eb78
 Two bugs were found. No wrong figure, wrong report or panic was.

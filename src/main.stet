@@ -406,7 +406,7 @@ fn simplify_file(path: Path, options: Simplify) {
   replaceable = version_at(out)
   check_input(path, "the original")
   if options.parts is some(list) { check_input(list.path(), "the list of parts") }
-  check_output(out, path, options.parts)  // The file that may be replaced is none of those.
+  check_output(out, path, options.parts)  // Before reading, in case an input is moved meanwhile.
 
   original = load(path)
   demands = load_parts(options, original)

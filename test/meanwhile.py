@@ -1,5 +1,5 @@
 #!/usr/bin/env python3
-"""Makes --out lead to the original, or to the list of parts, while the built program is simplifying.
+"""Puts the original or the list of parts at --out, or links it there, while the program simplifies.
 
 A simulated machine can't show this, since computing takes no time there."""
 import os

@@ -114,7 +114,8 @@ done
 
 for read in list soft hard; do
   for printed in list soft hard; do
-    expect_exit 2 appended $printed.txt "$PROGRAM" simplify original.fig -t 5 -o x.fig --parts $read.txt
+    expect_exit 2 appended $printed.txt \
+      "$PROGRAM" simplify original.fig -t 5 -o x.fig --parts $read.txt
     expect_text err 'the report would be printed into the list of parts'
   done
 done
