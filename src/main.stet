@@ -204,6 +204,7 @@ fn save(path: Path, figure: Figure, replaceable: Version?) {
   }
 
   claim if succeeds { io.save returned _ or io.save_new returned _ }
+  claim never fails Failure { trouble: :too_many_joints, .. }
 
   file = figure_file.encode(figure)
   read_back = figure_file.decode(file) catch e { panic("the output can't be read: {e.message}") }
