@@ -141,7 +141,7 @@ The rules below share three gaps:
 - A list that's accepted has no malformed line, and every `keep` and tolerance in it is used. No
   other tolerance is added, and no name has two. That no other joint is kept is only tested, and so
   is making sense of a single line, such as whether it's a comment.
-- No line runs on past a CR or an LF. That the lines hold all the rest of the text is only tested.
+- Its lines are those that it would have if each CR LF and each CR were an LF.
 - A point's tolerance is that of the nearest line at or above its part in the original, or else
   `--tolerance`. Its part is the joint with most of its weight, and the first in a tie.
 

@@ -34,6 +34,10 @@ fn parse(line: Str) -> Entry {
 fn lines_of(list: Str) -> List<Text> {
   claim every line in result { not line.has('\n') and not line.has('\r') }
 
+  // No line is lost or changed.
+  spec wanted = list.replace("\r\n", "\n").replace("\r", "\n").lines()
+  claim result.size == wanted.size and every at, line in result { line == wanted[at] }
+
   plain = list.replace("\r\n", "\n").replace("\r", "\n")
   plain.lines().map(line => "{line}")
 }
