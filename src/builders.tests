@@ -34,6 +34,15 @@ pub fn arm() -> Figure {
   )
 }
 
+// A root that nothing follows, and two hands with strings.
+pub fn two_hands() -> Figure {
+  Figure.new(
+    [joint("body", none), joint("left", 0, 0.0, true), joint("right", 0, 0.0, true)],
+    [pose("", [motion.still, motion.still, motion.still])],
+    [point(0.0, [(1, 10_000)])],
+  )
+}
+
 // No point follows the crane, so removing it costs nothing, but that shifts the hook by 5e8 mm more
 // than `reach`. Removing the bell costs 2 mm.
 pub fn crane(reach: F64) -> Figure {

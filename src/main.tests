@@ -4,20 +4,44 @@ import sim
 import server/scenarios {
   CommandResult, check_all_or_nothing, check_concurrent, read_file_bytes, run_command, write_file,
 }
-import ./builders { Recipe, arm, crane, joint, point, pose, talker }
+import ./builders { Recipe, arm, crane, joint, point, pose, talker, two_hands }
 import ./model
 import ./motion
 
 // Runs a test's commands on a machine that has the arm in arm.fig.
-fn with_tool(scene: fn()) {
+pub fn with_tool(scene: fn()) {
   scenarios.run(main, autostart: false, () => {
     write_file("arm.fig", figure_file.encode(arm()))
     scene()
   })
 }
 
-fn refused(exit_code: u8, message: Str) -> CommandResult {
+// Runs them on a machine that also has the sample in k.fig.
+pub fn with_sample(scene: fn()) {
+  with_tool(() => {
+    expect run_command("sample --out k.fig") == CommandResult {}
+    scene()
+  })
+}
+
+// Runs them on a machine that has both figures, and this list of parts in list.txt.
+pub fn with_list(list: [u8], scene: fn()) {
+  with_sample(() => {
+    write_file("list.txt", list)
+    scene()
+  })
+}
+
+pub fn refused(exit_code: u8, message: Str) -> CommandResult {
   CommandResult { exit_code, stderr: "marionette: {message}\n" }
+}
+
+pub fn saved_figure(file: Str) -> Figure {
+  figure_file.decode(read_file_bytes(file) else panic("the file wasn't written"))
+}
+
+pub fn joint_names(file: Str) -> List<Text> {
+  saved_figure(file).joints.map(each_joint => each_joint.name)
 }
 
 test "show lists the joints" with scenarios {
@@ -47,17 +71,12 @@ test "a name can't send control codes to the terminal" with scenarios {
   })
 }
 
-test "a file that's missing or isn't a figure is refused" with scenarios {
+test "show refuses a file that's missing or isn't a figure" with scenarios {
   with_tool(() => {
     write_file("notes.txt", "hello")
     expect run_command("show x") == refused(2, `"x": no such file or folder`)
     expect run_command("show notes.txt") == refused(2, `"notes.txt": it isn't a figure file`)
   })
-}
-
-fn joint_names(file: Str) -> List<Text> {
-  bytes = read_file_bytes(file) else panic("the file wasn't written")
-  figure_file.decode(bytes).joints.map(each_joint => each_joint.name)
 }
 
 test "simplify writes the smaller figure, and says what it did" with scenarios {
@@ -80,7 +99,7 @@ test "simplify writes the smaller figure, and says what it did" with scenarios {
   })
 }
 
-test "it removes no more joints than the limit calls for" with scenarios {
+test "simplify removes no more joints than --joints calls for" with scenarios {
   with_tool(() => {
     expect run_command("simplify arm.fig -o 1.fig -t 100").exit_code == 0
     expect joint_names("1.fig") == ["wrist"]
@@ -91,16 +110,7 @@ test "it removes no more joints than the limit calls for" with scenarios {
   })
 }
 
-// A root that nothing follows, and two hands with strings.
-fn two_hands() -> Figure {
-  Figure.new(
-    [joint("body", none), joint("left", 0, 0.0, true), joint("right", 0, 0.0, true)],
-    [pose("", [motion.still, motion.still, motion.still])],
-    [point(0.0, [(1, 10_000)])],
-  )
-}
-
-test "if the limit can't be met, it says why and leaves the output alone" with scenarios {
+test "if --joints can't be met, simplify says why and leaves the output alone" with scenarios {
   with_tool(() => {
     write_file("hands.fig", figure_file.encode(two_hands()))
     write_file("out.fig", "old")
@@ -123,7 +133,7 @@ test "if the limit can't be met, it says why and leaves the output alone" with s
   })
 }
 
-test "the original can't be the output" with scenarios {
+test "--out can't be the original" with scenarios {
   with_tool(() => {
     expect run_command("simplify arm.fig -t 1 -o {each("arm.fig", "./arm.fig")}")
       == refused(2, "--out would overwrite the original")
@@ -131,7 +141,8 @@ test "the original can't be the output" with scenarios {
   })
 }
 
-test "nor can a link to the original, or the file that a linked input leads to" with scenarios {
+test "--out can't be a link to the original, or the file that a linked input leads to"
+    with scenarios {
   with_tool(() => {
     file_details.make_symlink("arm.fig", "soft.fig")
     file_details.make_symlink("soft.fig", "softer.fig")
@@ -202,7 +213,7 @@ test "a distance of 1.6665 mm is 1.667 in both tables" with scenarios {
   })
 }
 
-test "one of 0.6375 mm is rejected at 0.638, and that tolerance allows it" with scenarios {
+test "a distance of 0.6375 mm is rejected at 0.638, and that tolerance allows it" with scenarios {
   with_tool(() => {
     write_file("b.fig", figure_file.encode(talker(10.0, 5.0, 500.0, 1_275)))
     strict = run_command("simplify b.fig -o x.fig -t 0.637 -j 1")
@@ -222,12 +233,12 @@ test "a bad option is refused" with scenarios {
   })
 }
 
-test "a second list is refused, and so is a tolerance that's said again" with scenarios {
+test "a second --parts or --tolerance is refused" with scenarios {
   (options, name) = each(
     ("--tolerance 15 --joints 12 --parts list.txt --parts cap.txt", "--parts"),
     ("-t 15 --tolerance 15", "--tolerance"),
   )
-  with_sample("jaw: keep\n", () => {
+  with_list("jaw: keep\n", () => {
     write_file("cap.txt", "cap: 40\n")
     result = run_command("simplify k.fig --out x.fig {options}")
     expect result.exit_code == 2 and result.stdout == "" and result.stderr.contains(name)
@@ -369,7 +380,8 @@ test "whatever comes to --out while a run reads or simplifies is left alone" wit
   })
 }
 
-test "if --out was a free name, so is whatever comes there during the save" with scenarios {
+test "if --out was a free name, a file that comes there during the save is left alone"
+    with scenarios {
   meddling = each(Meddling.moves_touched_original, :writes_another_file)
   with_tool(() => {
     var operation = 2
@@ -443,7 +455,7 @@ test "by the plain player, the saved file is within the tolerance and differs as
     write_file("in.fig", figure_file.encode(original))
     result = run_command("simplify in.fig -o out.fig -t {millimeters}")
     expect result.exit_code == 0
-    saved = figure_file.decode(read_file_bytes("out.fig") else panic("the file wasn't written"))
+    saved = saved_figure("out.fig")
     (total, left) = (original.joints.size, saved.joints.size)
     expect result.stdout.starts_with("Removed {total - left} of {total} joint")
     expect result.stdout.contains(", which leaves {left}.\n")
@@ -461,15 +473,6 @@ test "by the plain player, the saved file is within the tolerance and differs as
     largest = model.largest_gap(original, saved)
     expect largest <= F64(millimeters) + 0.000501
     expect (largest - (printed.first() else 0.0)).abs() <= 0.000501
-  })
-}
-
-// The same, with the sample in k.fig and this list of parts in list.txt.
-fn with_sample(list: [u8], scene: fn()) {
-  with_tool(() => {
-    expect run_command("sample --out k.fig") == CommandResult {}
-    write_file("list.txt", list)
-    scene()
   })
 }
 
@@ -522,14 +525,14 @@ test "with a list, the sample keeps its jaw and loses its bell" with scenarios {
     right knee      right thigh     yes        192
 
     """
-  with_sample("# The face must read from the stalls.\nhead: 3\njaw: keep\n\ncap: 40\n", () => {
+  with_list("# The face must read from the stalls.\nhead: 3\njaw: keep\n\ncap: 40\n", () => {
     expect run_command("simplify k.fig --out out.fig --tolerance 15 --joints 12 --parts list.txt")
       == CommandResult { stdout }
     expect run_command("show out.fig") == CommandResult { stdout: joints }
   })
 }
 
-test "a strict list misses the limit, and the rejected go by their shares" with scenarios {
+test "a strict list misses --joints, and the rejected removals go by their shares" with scenarios {
   stdout = """
     Removed 5 of 24 joints, which leaves 19.
 
@@ -566,7 +569,7 @@ test "a strict list misses the limit, and the rejected go by their shares" with 
     chest              136  24 bow  0.739
 
     """
-  with_sample("neck:1\r\n\tbell : 20\r\nright wrist: 0\r\nleft toe: keep", () => {
+  with_list("neck:1\r\n\tbell : 20\r\nright wrist: 0\r\nleft toe: keep", () => {
     expect run_command("simplify k.fig --out out.fig --tolerance 5 --joints 12 --parts list.txt")
       == CommandResult {
         exit_code: 1,
@@ -618,7 +621,7 @@ test "a part may use all of its tolerance, which outlasts its joint" with scenar
     neck               250  36 wave  2.000
 
     """
-  with_sample("right toe: 50\nleft knee: 5.52\nright knee: 5.519\nwaist: keep\nwaist: 2\n", () => {
+  with_list("right toe: 50\nleft knee: 5.52\nright knee: 5.519\nwaist: keep\nwaist: 2\n", () => {
     expect run_command("simplify k.fig --out out.fig --tolerance 2 --parts list.txt")
       == CommandResult { stdout }
   })
@@ -652,7 +655,7 @@ test "a list's lines may end in CR alone, after a comment too" with scenarios {
     left ankle         964  4 walk    3.768
 
     """
-  with_sample("# The face must read from the stalls.\rjaw: keep\rhead: 3\r", () => {
+  with_list("# The face must read from the stalls.\rjaw: keep\rhead: 3\r", () => {
     expect run_command("simplify k.fig --out out.fig --tolerance 15 --joints 14 --parts list.txt")
       == CommandResult { stdout }
   })
@@ -687,7 +690,7 @@ test "a list may mix the three line ends, and a comment may name a joint" with s
     waist               88  24 bow    2.489
 
     """
-  with_sample("# Legs.\rleft ankle: keep\r\n#jaw: keep\n\rcap: 40\rright knee: 6", () => {
+  with_list("# Legs.\rleft ankle: keep\r\n#jaw: keep\n\rcap: 40\rright knee: 6", () => {
     expect run_command("simplify k.fig --out out.fig --tolerance 15 --joints 14 --parts list.txt")
       == CommandResult { stdout }
   })
@@ -704,15 +707,15 @@ test "a bad list is refused, with no report and no output" with scenarios {
     ("\nhead 3\r\n", `line 2, "head 3": expected NAME: MM or NAME: keep`),
     ("\u{1b}[2J: 3", `line 1, "\x1b[2J: 3": no joint has that name`),
   )
-  with_sample(list, () => {
+  with_list(list, () => {
     expect run_command("simplify k.fig --out x.fig --tolerance 15 --parts list.txt")
       == refused(2, "\"list.txt\": {why}")
     expect read_file_bytes("x.fig") is none
   })
 }
 
-test "so is one that's missing, is a folder or isn't UTF-8" with scenarios {
-  with_sample(['#', 0xe1, '\n'], () => {
+test "a list that's missing, is a folder or isn't UTF-8 is refused" with scenarios {
+  with_list(['#', 0xe1, '\n'], () => {
     list = each("missing.txt", ".", "list.txt")
     result = run_command("simplify arm.fig -o x.fig -t 1 --parts {list}")
     expect result.exit_code == 2 and result.stdout == ""
@@ -721,8 +724,8 @@ test "so is one that's missing, is a folder or isn't UTF-8" with scenarios {
   })
 }
 
-test "the list can't be the output, by any name" with scenarios {
-  with_sample("head: 3\n", () => {
+test "--out can't be the list of parts, by any name" with scenarios {
+  with_list("head: 3\n", () => {
     file_details.make_symlink("list.txt", "soft.txt")
     file_details.make_hard_link("list.txt", "hard.txt")
     name = each("./list.txt", "soft.txt", "hard.txt")
@@ -772,7 +775,7 @@ test "a list takes just the lengths that --tolerance does" with scenarios {
   })
 }
 
-test "if kept joints stand in the way of the limit, it says so" with scenarios {
+test "if kept joints stand in the way of --joints, the message says so" with scenarios {
   with_tool(() => {
     write_file("hands.fig", figure_file.encode(two_hands()))
     write_file("list.txt", each("body: keep", "body: keep\nleft: keep"))
@@ -828,14 +831,14 @@ test "with --weights 1, each point of the sample follows one joint" with scenari
     right ankle     right knee      no         120
 
     """
-  with_sample("", () => {
+  with_sample(() => {
     expect run_command("simplify k.fig --out rigid.fig --tolerance 15 --joints 18 --weights 1")
       == CommandResult { stdout }
     expect run_command("show rigid.fig") == CommandResult { stdout: joints }
   })
 }
 
-test "a limit that no point is over adds a line to the report, and no more" with scenarios {
+test "a --weights that no point is over adds a line to the report, and no more" with scenarios {
   stdout = """
     Removed 8 of 24 joints, which leaves 16.
     Trimmed 0 of 1,536 points.
@@ -870,7 +873,7 @@ test "a limit that no point is over adds a line to the report, and no more" with
     hips                64  24 bow   1.644
 
     """
-  with_sample("", () => {
+  with_sample(() => {
     expect run_command("simplify k.fig --out two.fig --tolerance 5 --weights 2")
       == CommandResult { stdout }
     expect run_command("simplify k.fig --out plain.fig --tolerance 5").exit_code == 0
@@ -910,7 +913,7 @@ test "the table of parts describes the trimmed figure" with scenarios {
     waist               72  24 bow   11.462
 
     """
-  with_sample("head: 8\njaw: keep\ncap: 40\n", () => {
+  with_list("head: 8\njaw: keep\ncap: 40\n", () => {
     expect run_command(
       "simplify k.fig --out touring.fig --tolerance 25 --joints 12 --weights 1 --parts list.txt"
     ) == CommandResult { stdout }
@@ -930,7 +933,7 @@ test "points are trimmed even if no joint is removed" with scenarios {
     neck               256  24 bow    6.599
 
     """
-  with_sample("", () => {
+  with_sample(() => {
     expect run_command("simplify k.fig --out whole.fig --tolerance 15 --joints 24 --weights 1")
       == CommandResult { stdout }
   })
@@ -970,7 +973,7 @@ test "if --joints is missed, --weights changes nothing" with scenarios {
     left toe          1020  4 walk    5.520
 
     """
-  with_sample("", () => {
+  with_sample(() => {
     result = run_command("simplify k.fig --out x.fig --tolerance 20 --joints 9 --weights 1")
     expect result.exit_code == 1 and result.stdout == stdout
     expect result == run_command("simplify k.fig --out x.fig --tolerance 20 --joints 9")
@@ -980,7 +983,7 @@ test "if --joints is missed, --weights changes nothing" with scenarios {
 
 test "a bad --weights is refused as a bad --joints is" with scenarios {
   value = each("0", "-1", "1.5", "two", "99999999999999999999", "")
-  with_sample("", () => {
+  with_sample(() => {
     result = run_command("simplify k.fig --out x.fig --tolerance 15 --weights {value}")
     expect result.exit_code == 2 and result.stdout == "" and result.stderr.contains("--weights")
     expect result.stderr.replace("--weights", "--joints")
@@ -1035,7 +1038,7 @@ test "the sample isn't written if trimming takes it past its tolerance" with sce
     neck               256  24 bow    6.599
 
     """
-  with_sample("", () => {
+  with_sample(() => {
     result = run_command("simplify k.fig --out rigid.fig --tolerance 5 --joints 18 --weights 1")
     expect result.exit_code == 1 and result.stdout == stdout and result.stderr.contains("tolerance")
     expect read_file_bytes("rigid.fig") is none
@@ -1076,7 +1079,7 @@ test "by the plain model, the trimmed figure is saved just when it's within the 
     original = recipe.figure()
     write_file("in.fig", figure_file.encode(original))
     plain = run_command("simplify in.fig -o plain.fig -t {millimeters}")
-    smaller = figure_file.decode(read_file_bytes("plain.fig") else panic("the file wasn't written"))
+    smaller = saved_figure("plain.fig")
     expected = model.trimmed(smaller, limit)
     largest = model.largest_gap(original, expected)
 
