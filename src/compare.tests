@@ -12,7 +12,7 @@ fn lifted(heights: [F64]) -> Figure {
   )
 }
 
-test "finds each point's worst pose, and the first of a tie" {
+test "each point's worst pose is found, and it's the first of a tie" {
   expect largest_differences(lifted([0.0, 0.0, 0.0, 0.0]), lifted([1.0, -6.0, 6.0, 2.0])) == [
     Difference { point: 0, pose: 1, distance: 1.5 },
     Difference { point: 1, pose: 1, distance: 6 },
@@ -34,7 +34,7 @@ test "each point is held to its own tolerance" {
 
 expect to_distance(0.0004) == 0 and to_distance(0.0006) == 0.001
 
-test "agrees with a plain player" (recipe: Recipe, seed: u32) {
+test "the largest difference agrees with a plain player" (recipe: Recipe, seed: u32) {
   (first, second) = (recipe.figure(), Recipe { ..recipe, seed }.figure())
   worst = largest_differences(first, second).max_by(each_point => each_point.distance)
     else panic("a figure has a point")

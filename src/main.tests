@@ -1,6 +1,5 @@
-// Runs the real main on a simulated machine. This file has the helpers for that, and tests the
-// three commands. More such tests are in options.tests, lists.tests, trimming.tests and
-// file_safety.tests.
+// Runs the real main on a simulated machine. This file has the helpers for that, and tests each
+// command. The rest are in options.tests, lists.tests, trimming.tests and file_safety.tests.
 import server/scenarios { CommandResult, read_file_bytes, run_command, write_file }
 import ./builders { Recipe, arm, crane, joint, point, pose, talker, two_hands }
 import ./model

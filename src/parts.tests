@@ -40,7 +40,7 @@ test "a point's part has most of its weight, and is the first in a tie" {
   expect with_lines([("head", 3), ("cap", 40)]).tolerances(puppet) == [40, 3, 5, 40]
 }
 
-test "agrees with climbing the tree from each point" (recipe: Recipe, seed: u32) {
+test "each point's tolerance agrees with climbing the tree from it" (recipe: Recipe, seed: u32) {
   original = recipe.figure()
   demands = recipe.parts(seed)
   for at, tolerance in demands.tolerances(original) {

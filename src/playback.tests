@@ -9,7 +9,7 @@ test "a bent elbow carries the hand, and pulls on a point that it shares" {
   expect (locate(bent.points[1], placed) - vec3(102.5, 7.5, 7.0)).length() < 1e-9
 }
 
-test "agrees with a plain player" (recipe: Recipe) {
+test "each point's position agrees with a plain player" (recipe: Recipe) {
   puppet = recipe.figure()
   for pose in 0..puppet.poses.size {
     for at, point in puppet.points {

@@ -155,7 +155,7 @@ test "a quick ranking has true costs where they're needed, and its estimates are
   }
 }
 
-test "those rankings do make estimates, and leave some unsettled" {
+test "a quick ranking of a crowd does make estimates, and leaves some unsettled" {
   crowd =
     Recipe { seed: u32(each(0..10)), joint_count: 1, pose_count: 2, point_count: 1 }.crowd(false)
   expect not choose_samples(crowd, crowd.all_heirs()).is_empty()

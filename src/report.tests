@@ -4,7 +4,7 @@ import ./model
 import ./motion
 import ./parts { Line }
 
-test "lists the removals, and the parts that differ, worst first" {
+test "the report lists the removals, and the parts that differ, worst first" {
   demands = parts.uniform(100)
   expect simplification(arm(), simplifier.simplify(arm(), demands, 1), demands) == """
     Removed 2 of 3 joints, which leaves 1.
@@ -20,7 +20,7 @@ test "lists the removals, and the parts that differ, worst first" {
     """
 }
 
-test "lists five parts at most, each by its worst point" {
+test "the report lists five parts at most, each by its worst point" {
   // Finger n is lifted by n mm. It has a point that follows it in full, and one that follows by
   // 60%.
   var joints = List.filled(1, joint("palm", none, 0.0, true))
@@ -74,7 +74,7 @@ test "a missed limit is blamed on strings and kept joints only if they alone pas
   expect why_over(["wrist"], 1).ends_with("as every further removal was rejected")
 }
 
-test "with a list, it gives the shares, and a row for each line and the rest" {
+test "with a list, the report gives the shares, and a row for each line and the rest" {
   demands = Parts {
     lines: [Line { name: "wrist", tolerance: 0 }, Line { name: "elbow", tolerance: 4 }],
     rest: 1_000,
@@ -117,7 +117,7 @@ test "by the plain player, each line has the worst distance of its own points" (
   }
 }
 
-test "after trimming, it counts the points, and gives the trimmed figure's distances" {
+test "after trimming, the report counts the points, and gives the trimmed figure's distances" {
   demands = Parts { lines: [Line { name: "elbow", tolerance: 20 }], rest: 1, is_listed: true }
   outcome = simplifier.simplify(arm(), demands, 1).trimmed_to(1)
   expect simplification(arm(), outcome, demands) == """

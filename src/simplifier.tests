@@ -23,7 +23,7 @@ test "a removal may reach the tolerance, but not exceed it" {
   expect names(simplify(arm(), uniform(70.710), 1).figure) == ["shoulder", "wrist"]
 }
 
-test "it stops at the limit, and leaves a figure that fits as it is" {
+test "removal stops at the limit, and leaves a figure that fits as it is" {
   expect simplify(arm(), uniform(1000), 2).removed.size == 1
   outcome = simplify(arm(), uniform(1000), each(3, 4))
   expect outcome.figure == arm() and outcome.removed == [] and outcome.rejected == []
@@ -254,7 +254,7 @@ test "estimates change no removal, rejection or cost" (recipe: Recipe, blocky: B
   check_against_full_ranking(recipe.crowd(blocky), recipe.parts(seed))
 }
 
-test "nor do they after a removal that the format can't hold" {
+test "estimates change nothing after a removal that the format can't hold" {
   // The crane's removal comes first and is rejected. The head's is next, or is rejected too, and an
   // estimate of it would miss the one point that follows it in full.
   far = crane(5e8 + 1.0)

@@ -7,27 +7,29 @@ import ./main { saved_figure, with_list, with_sample, with_tool }
 import ./model
 import ./motion
 
+// The report on the sample at 18 joints with --weights 1, whether or not that fits the tolerance.
+const rigid_report = """
+  Removed 6 of 24 joints, which leaves 18.
+  Trimmed 408 of 1,536 points.
+
+  removed       weights to      mm
+  left fingers  left wrist   0.000
+  left toe      left ankle   0.000
+  right toe     right ankle  0.000
+  left elbow    left wrist   0.000
+  neck          chest        2.000
+  waist         chest        2.489
+
+  differs most at  point  pose         mm
+  hips                64  24 bow   14.542
+  chest             1026  32 wave  11.468
+  waist               72  24 bow   11.462
+  right shoulder    1034  32 wave   9.369
+  neck               256  24 bow    6.599
+
+  """
+
 test "with --weights 1, each point of the sample follows one joint" with scenarios {
-  stdout = """
-    Removed 6 of 24 joints, which leaves 18.
-    Trimmed 408 of 1,536 points.
-
-    removed       weights to      mm
-    left fingers  left wrist   0.000
-    left toe      left ankle   0.000
-    right toe     right ankle  0.000
-    left elbow    left wrist   0.000
-    neck          chest        2.000
-    waist         chest        2.489
-
-    differs most at  point  pose         mm
-    hips                64  24 bow   14.542
-    chest             1026  32 wave  11.468
-    waist               72  24 bow   11.462
-    right shoulder    1034  32 wave   9.369
-    neck               256  24 bow    6.599
-
-    """
   joints = """
     18 joints, 48 poses, 1,536 points
 
@@ -54,8 +56,18 @@ test "with --weights 1, each point of the sample follows one joint" with scenari
     """
   with_sample(() => {
     expect run_command("simplify k.fig --out rigid.fig --tolerance 15 --joints 18 --weights 1")
-      == CommandResult { stdout }
+      == CommandResult { stdout: rigid_report }
     expect run_command("show rigid.fig") == CommandResult { stdout: joints }
+  })
+}
+
+test "the sample isn't written if trimming takes it past its tolerance" with scenarios {
+  with_sample(() => {
+    result = run_command("simplify k.fig --out rigid.fig --tolerance 5 --joints 18 --weights 1")
+    expect result.exit_code == 1
+      and result.stdout == rigid_report
+      and result.stderr.contains("tolerance")
+    expect read_file_bytes("rigid.fig") is none
   })
 }
 
@@ -224,34 +236,6 @@ test "trimming may reach the tolerance, but past it nothing is written" with sce
     expect run_command("simplify arm.fig -o out.fig -t 3.536 -j 3 --weights 1")
       == CommandResult { stdout }
     expect read_file_bytes("out.fig") == figure_file.encode(arm().trimmed(1))
-  })
-}
-
-test "the sample isn't written if trimming takes it past its tolerance" with scenarios {
-  stdout = """
-    Removed 6 of 24 joints, which leaves 18.
-    Trimmed 408 of 1,536 points.
-
-    removed       weights to      mm
-    left fingers  left wrist   0.000
-    left toe      left ankle   0.000
-    right toe     right ankle  0.000
-    left elbow    left wrist   0.000
-    neck          chest        2.000
-    waist         chest        2.489
-
-    differs most at  point  pose         mm
-    hips                64  24 bow   14.542
-    chest             1026  32 wave  11.468
-    waist               72  24 bow   11.462
-    right shoulder    1034  32 wave   9.369
-    neck               256  24 bow    6.599
-
-    """
-  with_sample(() => {
-    result = run_command("simplify k.fig --out rigid.fig --tolerance 5 --joints 18 --weights 1")
-    expect result.exit_code == 1 and result.stdout == stdout and result.stderr.contains("tolerance")
-    expect read_file_bytes("rigid.fig") is none
   })
 }
 
