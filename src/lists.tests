@@ -278,6 +278,36 @@ test "an empty list changes the report, and not the figure" with scenarios {
   })
 }
 
+test "with an empty list, the sample may use all of --tolerance" with scenarios {
+  stdout = """
+    Removed 6 of 24 joints, which leaves 18.
+
+    removed       weights to      mm  used
+    left fingers  left wrist   0.000    0%
+    left toe      left ankle   0.000    0%
+    right toe     right ankle  0.000    0%
+    left elbow    left wrist   0.000    0%
+    neck          chest        2.000   81%
+    waist         chest        2.489  100%
+
+    part        allowed     mm
+    (the rest)    2.489  2.489
+
+    differs most at  point  pose        mm
+    waist               88  24 bow   2.489
+    neck               250  36 wave  2.000
+    hips                64  24 bow   1.644
+    head               266  36 wave  1.113
+    chest              136  24 bow   0.739
+
+    """
+  with_list("", () => {
+    expect run_command(
+      "simplify k.fig --out out.fig --tolerance 2.489 --joints 18 --parts list.txt"
+    ) == CommandResult { stdout }
+  })
+}
+
 test "a list takes just the lengths that --tolerance does" with scenarios {
   length =
     each("+1", "1.", ".5", "-0", "1e2", "1.0000", "1.0001", "-1", "nan", "1e99", "1,000", "1mm")
@@ -297,5 +327,51 @@ test "if kept joints stand in the way of --joints, the message says so" with sce
     expect result.exit_code == 1 and read_file_bytes("out.fig") is none
     expect result.stderr
       == "marionette: nothing was written: 3 joints remain, over the limit of 2, as 3 have strings or are kept\n"
+  })
+}
+
+test "a list from Windows keeps the sample's jaw and bell, though --joints is then missed"
+    with scenarios {
+  stdout = """
+    Removed 16 of 24 joints, which leaves 8.
+
+    removed         weights to        mm  used
+    left fingers    left wrist     0.000    0%
+    left toe        left ankle     0.000    0%
+    right toe       right ankle    0.000    0%
+    left elbow      left wrist     0.000    0%
+    neck            chest          2.000    1%
+    waist           chest          2.489    2%
+    right fingers   right wrist    3.120    2%
+    cap             head           3.163    2%
+    left ankle      left knee      5.520    3%
+    right ankle     right knee     5.520    3%
+    right elbow     right wrist   13.744    7%
+    left shoulder   left wrist    20.668   11%
+    chest           head          47.176   24%
+    left thigh      left knee     69.442   35%
+    right thigh     right knee    69.442   35%
+    right shoulder  right wrist  101.627   51%
+
+    part        allowed       mm
+    (the rest)  200.000  101.627
+
+    differs most at  point  pose          mm
+    right shoulder    1046  36 wave  101.627
+    chest             1030  36 wave   74.079
+    left thigh         784  4 walk    69.442
+    right thigh       1296  12 walk   69.442
+    hips               768  4 walk    53.434
+
+    """
+  with_list("\u{feff}jaw: keep\r\nbell: keep\r\n", () => {
+    expect run_command("simplify k.fig --out x.fig --tolerance 200 --joints 6 --parts list.txt")
+      == CommandResult {
+        exit_code: 1,
+        stdout,
+        stderr: "marionette: nothing was written: 8 joints remain, over the limit of 6, as 7 have strings or are kept\n",
+      }
+
+    expect read_file_bytes("x.fig") is none
   })
 }

@@ -201,6 +201,49 @@ test "the sample fits in 16 joints within 5 mm, and keeps its strings" with scen
   })
 }
 
+test "the sample loses four joints at no cost, and a figure that fits is saved as it is"
+    with scenarios {
+  stdout = """
+    Removed 4 of 24 joints, which leaves 20.
+
+    removed       weights to      mm
+    left fingers  left wrist   0.000
+    left toe      left ankle   0.000
+    right toe     right ankle  0.000
+    left elbow    left wrist   0.000
+
+    rejected        weights to       mm
+    neck            chest         2.000
+    waist           chest         2.489
+    right fingers   right wrist   3.120
+    cap             head          3.163
+    chest           neck          4.268
+    left ankle      left knee     5.520
+    right ankle     right knee    5.520
+    jaw             head         10.582
+    bell            cap          11.502
+    right elbow     right wrist  13.744
+    left shoulder   left wrist   20.668
+    left thigh      left knee    69.442
+    right thigh     right knee   69.442
+    right shoulder  right elbow  72.517
+
+    No point differs in any pose.
+
+    """
+  with_sample(() => {
+    expect run_command("simplify k.fig --out exact.fig --tolerance 0") == CommandResult { stdout }
+    expect run_command("simplify exact.fig --out again.fig --tolerance 5 --joints 99")
+      == CommandResult {
+        stdout: "Removed 0 of 20 joints, which leaves 20.\n\nNo point differs in any pose.\n",
+      }
+
+    expect saved_figure("again.fig").joints.size == 20
+    expect read_file_bytes("again.fig") == read_file_bytes("exact.fig")
+    expect saved_figure("k.fig") == sample.kasparek()
+  })
+}
+
 // Returns the words of each row in the report's table of differences.
 fn difference_words(stdout: Str) -> List<List<Text>> {
   (_, some(rows)) = stdout.cut_text("differs most at") else return []
