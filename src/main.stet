@@ -4,6 +4,7 @@ import file_details
 import io
 import system
 import ./compare
+import ./failure { Failure }
 import ./figure { Figure, Invalid, JointLimit }
 import ./figure_file
 import ./parts { Parts, Tolerance }
@@ -42,15 +43,7 @@ Simplify is cli.Cli {
   parts as "--parts LIST"
 }
 
-table Trouble     | exit_code: u8 {
-  too_many_joints | 1
-  bad_input       | 2
-  lost_output     | 3
-}
-
 const standard_output: Path = "/dev/stdout"
-
-data Failure { trouble: Trouble, message: Text }
 
 // The only change that the program makes to any file is one save, which is all or nothing.
 claim never uses files except [
@@ -204,7 +197,7 @@ fn save(path: Path, figure: Figure, replaceable: Version?) {
   }
 
   claim if succeeds { io.save returned _ or io.save_new returned _ }
-  claim never fails Failure { trouble: :too_many_joints, .. }
+  claim never fails Failure { trouble: :missed_limit, .. }
 
   file = figure_file.encode(figure)
   read_back = figure_file.decode(file) catch e { panic("the output can't be read: {e.message}") }
@@ -271,10 +264,10 @@ fn print(text: Str) {
 
 // Prints the report on a figure that won't be written. If that's lost, the limit is still to blame.
 fn report_missed_limit(summary: Str, take why: Text) -> Failure {
-  claim result.trouble == :too_many_joints
+  claim result.trouble == :missed_limit
 
   print(summary) catch e { why.add("; {e.message}") }
-  Failure { trouble: :too_many_joints, message: why }
+  Failure { trouble: :missed_limit, message: why }
 }
 
 spec fn strays_if_trimmed(
@@ -378,14 +371,14 @@ fn simplify_file(path: Path, options: Simplify) {
   // A figure that's over the limit is always reported as that, whatever else goes wrong.
   claim every simplifier.simplify returned outcome {
     if options.joints is some(limit) and outcome.figure.joints.size > limit {
-      fails Failure { trouble: :too_many_joints, .. }
+      fails Failure { trouble: :missed_limit, .. }
     }
   }
 
   // So is one that trimming takes past a tolerance.
   claim every simplifier.simplify(original, demands, _) returned outcome {
     if strays_if_trimmed(original, outcome, demands, options.weights) {
-      fails Failure { trouble: :too_many_joints, .. }
+      fails Failure { trouble: :missed_limit, .. }
     }
   }
 
@@ -461,7 +454,7 @@ fn main() -> u8 {
 
   claim if result == 1 { io.save never called and io.save_new never called }
   claim every simplify_file failed failure {
-    result != 0 and (result == 1) == (failure.trouble == :too_many_joints)
+    result != 0 and (result == 1) == (failure.trouble == :missed_limit)
   }
 
   options = cli.read<Options>("marionette", reject_repeats: true) catch e { return cli.report(e) }
