@@ -5,10 +5,10 @@ import io
 import system
 import ./compare
 import ./failure { Failure }
-import ./figure { Figure, Invalid, JointLimit }
+import ./figure { Figure, JointLimit }
 import ./figure_file
+import ./inputs { load_figure, load_parts }
 import ./parts { Parts, Tolerance }
-import ./parts_file
 import ./report
 import ./sample
 import ./simplifier { Outcome }
@@ -116,38 +116,6 @@ claim before io.read_text(path, _) {
 
 // A run prints once at most, so nothing can be added to the report.
 claim before io.write_stdout(_) { io.write_stdout never called }
-
-fn load(path: Path) -> Figure {
-  claim if succeeds {
-    last io.read(path, _) returned file and identical(result, figure_file.decode(file))
-  }
-
-  file = io.read(path) catch e { fail Failure { trouble: :bad_input, message: "{e}" } }
-  figure_file.decode(file) catch Invalid(e) {
-    fail Failure { trouble: :bad_input, message: "\"{path}\": {e.message}" }
-  }
-}
-
-fn load_parts(options: Simplify, original: Figure) -> Parts {
-  claim if succeeds {
-    if options.parts is some(list) {
-      last io.read_text(path, _) returned text
-        and identical(path, list.path())
-        and identical(result, parts_file.decode(text, original, options.tolerance))
-    } else {
-      identical(result, parts.uniform(options.tolerance))
-    }
-  }
-
-  list = options.parts else return parts.uniform(options.tolerance)
-  text = io.read_text(list.path()) catch e { fail Failure { trouble: :bad_input, message: "{e}" } }
-  parts_file.decode(text, original, options.tolerance) catch bad {
-    fail Failure {
-      trouble: :bad_input,
-      message: "\"{list.path()}\": line {bad.number}, \"{bad.text}\": {bad.problem.message}",
-    }
-  }
-}
 
 // Tells one ordinary file from another, and from itself after a change. Unlike `modified`,
 // `changed` can't be put back, as it is by `cp -p` or a move between disks.
@@ -286,7 +254,7 @@ spec fn strays_if_trimmed(
 
 fn simplify_file(path: Path, options: Simplify) {
   claim before save(_, saved, _) {
-    last load returned original
+    last load_figure returned original
       and last load_parts returned demands
       and (identical(saved, original)
         or compare.stays_within_each(original, saved, demands.tolerances(original)))
@@ -294,7 +262,7 @@ fn simplify_file(path: Path, options: Simplify) {
   }
 
   claim before save(_, saved, _) {
-    last load returned original
+    last load_figure returned original
       and (options.parts is not none
         or identical(saved, original)
         or compare.stays_within(original, saved, options.tolerance))
@@ -330,7 +298,7 @@ fn simplify_file(path: Path, options: Simplify) {
   }
 
   // The only file that may be replaced is the one that --out led to before anything was read.
-  claim before load(_) { version_at called }
+  claim before load_figure(_) { version_at called }
   claim before save(out, _, replaceable) {
     version_at.calls.size == 1
       and last version_at(asked) returned found
@@ -340,14 +308,17 @@ fn simplify_file(path: Path, options: Simplify) {
 
   // What's saved is the outcome for the input and these options, so the simplifier's claims hold of
   // it.
-  claim before load(input) { identical(input, path) }
-  claim before load_parts(given, named) {
-    identical(given, options) and last load returned original and identical(named, original)
+  claim before load_figure(input) { identical(input, path) }
+  claim before load_parts(list, rest, named) {
+    identical(list, options.parts)
+      and rest == options.tolerance
+      and last load_figure returned original
+      and identical(named, original)
   }
 
   claim before save(out, saved, _) {
     identical(out, options.out.path())
-      and last load returned original
+      and last load_figure returned original
       and last load_parts returned demands
       and identical(
         saved,
@@ -359,7 +330,7 @@ fn simplify_file(path: Path, options: Simplify) {
   // The report is about the figure that was saved, and it's all that's printed.
   claim save.calls.size <= 1
   claim if succeeds {
-    last load returned original
+    last load_figure returned original
       and last load_parts returned demands
       and last simplifier.simplify returned outcome
       and last save(_, saved, _) returned _
@@ -384,7 +355,7 @@ fn simplify_file(path: Path, options: Simplify) {
 
   // No other figure is. If it's --joints that's missed, the report is on the untrimmed figure.
   claim before report_missed_limit(summary, _) {
-    last load returned original
+    last load_figure returned original
       and last load_parts returned demands
       and last simplifier.simplify returned outcome
       and if options.joints is some(limit) and outcome.figure.joints.size > limit {
@@ -402,8 +373,8 @@ fn simplify_file(path: Path, options: Simplify) {
   if options.parts is some(list) { check_input(list.path(), "the list of parts") }
   check_output(out, path, options.parts)  // Before reading, in case an input is moved meanwhile.
 
-  original = load(path)
-  demands = load_parts(options, original)
+  original = load_figure(path)
+  demands = load_parts(options.parts, options.tolerance, original)
   outcome = simplifier.simplify(original, demands, options.joints else 1)
   if options.joints is some(limit) and outcome.figure.joints.size > limit {
     fail report_missed_limit(
@@ -426,7 +397,7 @@ fn simplify_file(path: Path, options: Simplify) {
 
 fn show_file(path: Path) {
   check_input(path, "the original")
-  print(report.overview(load(path)))
+  print(report.overview(load_figure(path)))
 }
 
 fn save_sample(options: Sample) {
