@@ -6,7 +6,10 @@ import system
 import ./compare
 import ./failure { Failure }
 import ./figure { Figure, JointLimit }
-import ./figure_file
+import ./file_guards {
+  is_apart_from_report, refuse_report_into_input, refuse_save_over_input_or_report, save,
+  version_at,
+}
 import ./inputs { load_figure, load_parts }
 import ./parts { Parts, Tolerance }
 import ./report
@@ -42,8 +45,6 @@ Simplify is cli.Cli {
   weights as "--weights N",
   parts as "--parts LIST"
 }
-
-const standard_output: Path = "/dev/stdout"
 
 // The only change that the program makes to any file is one save, which is all or nothing.
 claim never uses files except [
@@ -104,123 +105,11 @@ claim before save_sample(_) {
 claim never uses Stdout except [io.write_stdout, cli.read, cli.report]
 
 // No file that's read is where the report goes, unless it's a device such as a terminal.
-claim before io.read(path, _) {
-  io.is_same_file(standard_output, path) returned false
-    or any io.stat(asked) returned some(found) { asked == path and found.kind == :char_device }
-}
-
-claim before io.read_text(path, _) {
-  io.is_same_file(standard_output, path) returned false
-    or any io.stat(asked) returned some(found) { asked == path and found.kind == :char_device }
-}
+claim before io.read(path, _) { is_apart_from_report(path) }
+claim before io.read_text(path, _) { is_apart_from_report(path) }
 
 // A run prints once at most, so nothing can be added to the report.
 claim before io.write_stdout(_) { io.write_stdout never called }
-
-// Tells one ordinary file from another, and from itself after a change. Unlike `modified`,
-// `changed` can't be put back, as it is by `cp -p` or a move between disks.
-data Version {
-  device: Int,
-  inode: Int,
-  size: Int,
-  modified: system.FileTime,
-  changed: system.FileTime,
-}
-
-// Returns none if the path doesn't lead to an ordinary file.
-fn version_at(path: Path) -> Version? {
-  claim if succeeds {
-    last file_details.metadata(asked, true) returned found
-      and identical(asked, path)
-      and (result is none) == (found?.kind != :file)
-  }
-
-  metadata = file_details.metadata(path, follow: true) catch e {
-    fail Failure { trouble: :lost_output, message: "{e}" }
-  }
-
-  found = try metadata
-  if found.kind != :file { return none }
-  Version {
-    device: found.device,
-    inode: found.inode,
-    size: found.size,
-    modified: found.modified,
-    changed: found.changed,
-  }
-}
-
-// A figure is only written if its bytes read back as the figure that was measured. The only file
-// that it may replace is `replaceable`, the one that was there when the run began.
-fn save(path: Path, figure: Figure, replaceable: Version?) {
-  claim before io.save(out, file, _) { identical(out, path) and figure_file.decode(file) == figure }
-  claim before io.save_new(out, file, _) {
-    identical(out, path) and figure_file.decode(file) == figure
-  }
-
-  claim before io.save(out, _, _) {
-    last version_at(asked) returned found
-      and identical(asked, out)
-      and (found is none or found == replaceable)
-  }
-
-  claim if succeeds { io.save returned _ or io.save_new returned _ }
-  claim never fails Failure { trouble: :missed_limit, .. }
-
-  file = figure_file.encode(figure)
-  read_back = figure_file.decode(file) catch e { panic("the output can't be read: {e.message}") }
-  if read_back != figure { panic("the output doesn't read back the same") }
-
-  {
-    // A save takes a while, and only one to a free name can refuse a file that comes meanwhile.
-    if file_details.metadata(path, follow: false) is none { return io.save_new(path, file) }
-    if version_at(path) is some(found) and found != replaceable { fail changed_output() }
-    io.save(path, file)
-  } catch io.Error(e) {
-    if e.reason == :exists { fail changed_output() }
-    fail Failure { trouble: :lost_output, message: "{e}" }
-  }
-}
-
-fn changed_output() -> Failure {
-  Failure {
-    trouble: :bad_input,
-    message: "--out has changed since the run began, so it was left alone",
-  }
-}
-
-// The figure can't go to where the report goes, to the input or to the list of parts.
-fn check_output(out: Path, input: Path, list: cli.File?) {
-  claim if succeeds { last io.is_same_file(input, out) returned false }
-  claim if succeeds and list is some(file) { last io.is_same_file(file.path(), out) returned false }
-
-  {
-    if io.stat(out)?.kind != :char_device and io.is_same_file(standard_output, out) {
-      fail Failure { trouble: :bad_input, message: "--out is where the report is printed" }
-    }
-
-    if io.is_same_file(input, out) {
-      fail Failure { trouble: :bad_input, message: "--out would overwrite the original" }
-    }
-
-    if list is some(file) and io.is_same_file(file.path(), out) {
-      fail Failure { trouble: :bad_input, message: "--out would overwrite the list of parts" }
-    }
-  } catch io.Error(e) {
-    fail Failure { trouble: :lost_output, message: "{e}" }
-  }
-}
-
-// The report can't go into a file that's read. A terminal or /dev/null isn't harmed by it.
-fn check_input(path: Path, what: Str) {
-  {
-    if io.stat(path)?.kind != :char_device and io.is_same_file(standard_output, path) {
-      fail Failure { trouble: :bad_input, message: "the report would be printed into {what}" }
-    }
-  } catch io.Error(e) {
-    fail Failure { trouble: :bad_input, message: "{e}" }
-  }
-}
 
 fn print(text: Str) {
   claim if succeeds { io.printed() == text.bytes }
@@ -281,10 +170,7 @@ fn simplify_file(path: Path, options: Simplify) {
   claim before save(out, _, _) { io.is_same_file(path, out) returned false }
 
   // The report can't land in the figure, unless that goes to a terminal or to /dev/null.
-  claim before save(out, _, _) {
-    io.is_same_file(standard_output, out) returned false
-      or any io.stat(asked) returned some(found) { asked == out and found.kind == :char_device }
-  }
+  claim before save(out, _, _) { is_apart_from_report(out) }
 
   // Simplifying can take minutes, so what was found out about --out before that doesn't count.
   claim before save(out, _, _) {
@@ -369,9 +255,11 @@ fn simplify_file(path: Path, options: Simplify) {
 
   out = options.out.path()
   replaceable = version_at(out)
-  check_input(path, "the original")
-  if options.parts is some(list) { check_input(list.path(), "the list of parts") }
-  check_output(out, path, options.parts)  // Before reading, in case an input is moved meanwhile.
+  refuse_report_into_input(path, "the original")
+  if options.parts is some(list) { refuse_report_into_input(list.path(), "the list of parts") }
+
+  // This comes before reading too, in case an input is moved meanwhile.
+  refuse_save_over_input_or_report(out, path, options.parts)
 
   original = load_figure(path)
   demands = load_parts(options.parts, options.tolerance, original)
@@ -390,13 +278,13 @@ fn simplify_file(path: Path, options: Simplify) {
     fail report_missed_limit(summary, report.trimming_shortfall(limit))
   }
 
-  check_output(out, path, options.parts)
+  refuse_save_over_input_or_report(out, path, options.parts)
   save(out, trimmed.figure, replaceable)
   print(summary)
 }
 
 fn show_file(path: Path) {
-  check_input(path, "the original")
+  refuse_report_into_input(path, "the original")
   print(report.overview(load_figure(path)))
 }
 

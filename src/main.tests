@@ -4,6 +4,7 @@ import server/scenarios { CommandResult, read_file_bytes, run_command, write_fil
 import ./builders { Recipe, arm, crane, joint, point, pose, talker, two_hands }
 import ./model
 import ./motion
+import ./figure_file
 
 // Runs a test's commands on a machine that has the arm in arm.fig.
 pub fn with_tool(scene: fn()) {
