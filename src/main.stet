@@ -10,11 +10,11 @@ import ./file_guards {
   is_apart_from_report, refuse_report_into_input, refuse_save_over_input_or_report, save,
   version_at,
 }
+import ./fitting { fit }
 import ./inputs { load_figure, load_parts }
-import ./parts { Parts, Tolerance }
+import ./parts { Tolerance }
 import ./report
 import ./sample
-import ./simplifier { Outcome }
 
 // Removes joints from an animated figure, and measures how much its performance changes.
 data Options { command: Command }
@@ -127,44 +127,12 @@ fn report_missed_limit(summary: Str, take why: Text) -> Failure {
   Failure { trouble: :missed_limit, message: why }
 }
 
-spec fn strays_if_trimmed(
-  original: Figure,
-  outcome: Outcome,
-  demands: Parts,
-  limit: JointLimit?,
-) -> Bool {
-  limit is not none
-    and not compare.stays_within_each(
-      original,
-      outcome.trimmed_to(limit).figure,
-      demands.tolerances(original),
-    )
-}
-
 fn simplify_file(path: Path, options: Simplify) {
-  claim before save(_, saved, _) {
-    last load_figure returned original
-      and last load_parts returned demands
-      and (identical(saved, original)
-        or compare.stays_within_each(original, saved, demands.tolerances(original)))
-      and figure.string_names(saved.joints) == figure.string_names(original.joints)
-  }
-
   claim before save(_, saved, _) {
     last load_figure returned original
       and (options.parts is not none
         or identical(saved, original)
         or compare.stays_within(original, saved, options.tolerance))
-  }
-
-  claim before save(_, saved, _) {
-    if options.joints is some(limit) { saved.joints.size <= limit }
-  }
-
-  claim before save(_, saved, _) {
-    if options.weights is some(limit) {
-      every point in saved.points { point.influences.size <= limit }
-    }
   }
 
   claim before save(out, _, _) { io.is_same_file(path, out) returned false }
@@ -174,11 +142,11 @@ fn simplify_file(path: Path, options: Simplify) {
 
   // Simplifying can take minutes, so what was found out about --out before that doesn't count.
   claim before save(out, _, _) {
-    after simplifier.simplify returned _ { last io.is_same_file(path, out) returned false }
+    after fit returned _ { last io.is_same_file(path, out) returned false }
   }
 
   claim before save(out, _, _) {
-    after simplifier.simplify returned _ {
+    after fit returned _ {
       if options.parts is some(list) { last io.is_same_file(list.path(), out) returned false }
     }
   }
@@ -192,8 +160,7 @@ fn simplify_file(path: Path, options: Simplify) {
       and found == replaceable
   }
 
-  // What's saved is the outcome for the input and these options, so the simplifier's claims hold of
-  // it.
+  // The figure that's fitted is the input, with these options, so the claims of `fit` hold of it.
   claim before load_figure(input) { identical(input, path) }
   claim before load_parts(list, rest, named) {
     identical(list, options.parts)
@@ -202,55 +169,45 @@ fn simplify_file(path: Path, options: Simplify) {
       and identical(named, original)
   }
 
+  claim before fit(original, demands, joints, weights) {
+    last load_figure returned loaded
+      and identical(original, loaded)
+      and last load_parts returned listed
+      and identical(demands, listed)
+      and joints == options.joints
+      and weights == options.weights
+  }
+
+  // It's saved once at most, at --out, and only if it meets the limits.
+  claim save.calls.size <= 1
   claim before save(out, saved, _) {
     identical(out, options.out.path())
-      and last load_figure returned original
-      and last load_parts returned demands
-      and identical(
-        saved,
-        simplifier.simplify(original, demands, options.joints else 1)
-          .trimmed_to(options.weights).figure,
-      )
+      and last fit returned verdict
+      and verdict.miss is none
+      and identical(saved, verdict.outcome.figure)
   }
 
   // The report is about the figure that was saved, and it's all that's printed.
-  claim save.calls.size <= 1
   claim if succeeds {
     last load_figure returned original
       and last load_parts returned demands
-      and last simplifier.simplify returned outcome
+      and last fit returned verdict
       and last save(_, saved, _) returned _
-      and identical(saved, outcome.trimmed_to(options.weights).figure)
-      and io.printed()
-        == report.simplification(original, outcome.trimmed_to(options.weights), demands).bytes
+      and identical(saved, verdict.outcome.figure)
+      and io.printed() == report.simplification(original, verdict.outcome, demands).bytes
   }
 
-  // A figure that's over the limit is always reported as that, whatever else goes wrong.
-  claim every simplifier.simplify returned outcome {
-    if options.joints is some(limit) and outcome.figure.joints.size > limit {
-      fails Failure { trouble: :missed_limit, .. }
-    }
+  // A missed limit is always reported as that, whatever else goes wrong, and nothing else is.
+  claim every fit returned verdict {
+    if verdict.miss is not none { fails Failure { trouble: :missed_limit, .. } }
   }
 
-  // So is one that trimming takes past a tolerance.
-  claim every simplifier.simplify(original, demands, _) returned outcome {
-    if strays_if_trimmed(original, outcome, demands, options.weights) {
-      fails Failure { trouble: :missed_limit, .. }
-    }
-  }
-
-  // No other figure is. If it's --joints that's missed, the report is on the untrimmed figure.
   claim before report_missed_limit(summary, _) {
     last load_figure returned original
       and last load_parts returned demands
-      and last simplifier.simplify returned outcome
-      and if options.joints is some(limit) and outcome.figure.joints.size > limit {
-        summary == report.simplification(original, outcome, demands)
-      } else {
-        strays_if_trimmed(original, outcome, demands, options.weights)
-          and summary
-            == report.simplification(original, outcome.trimmed_to(options.weights), demands)
-      }
+      and last fit returned verdict
+      and verdict.miss is not none
+      and summary == report.simplification(original, verdict.outcome, demands)
   }
 
   out = options.out.path()
@@ -263,23 +220,14 @@ fn simplify_file(path: Path, options: Simplify) {
 
   original = load_figure(path)
   demands = load_parts(options.parts, options.tolerance, original)
-  outcome = simplifier.simplify(original, demands, options.joints else 1)
-  if options.joints is some(limit) and outcome.figure.joints.size > limit {
-    fail report_missed_limit(
-      report.simplification(original, outcome, demands),
-      report.shortfall(outcome, demands, limit),
-    )
-  }
-
-  trimmed = outcome.trimmed_to(options.weights)
-  summary = report.simplification(original, trimmed, demands)
-  if options.weights is some(limit)
-      and not compare.is_within(original, trimmed.figure, demands.tolerances(original)) {
-    fail report_missed_limit(summary, report.trimming_shortfall(limit))
+  verdict = fit(original, demands, options.joints, options.weights)
+  summary = report.simplification(original, verdict.outcome, demands)
+  if verdict.miss is some(miss) {
+    fail report_missed_limit(summary, report.explain_miss(miss, verdict.outcome, demands))
   }
 
   refuse_save_over_input_or_report(out, path, options.parts)
-  save(out, trimmed.figure, replaceable)
+  save(out, verdict.outcome.figure, replaceable)
   print(summary)
 }
 

@@ -3,6 +3,7 @@
 import unicode
 import ./compare { Difference, Distance }
 import ./figure { Figure }
+import ./fitting { Miss }
 import ./parts { Parts, part_of }
 import ./simplifier { Outcome, Removal }
 
@@ -65,8 +66,15 @@ fn headline(original: Figure, outcome: Outcome) -> Text {
   first + "Trimmed {trimmed.with_commas()} of {point_count(original.points.size)}.\n"
 }
 
-// Explains why the joint limit wasn't met.
-pub fn shortfall(outcome: Outcome, demands: Parts, limit: Int) -> Text {
+// Says which limit wasn't met, and why.
+pub fn explain_miss(miss: Miss, outcome: Outcome, demands: Parts) -> Text {
+  match miss {
+    :joints(limit) => joints_shortfall(outcome, demands, limit)
+    :weights(limit) => weights_shortfall(limit)
+  }
+}
+
+fn joints_shortfall(outcome: Outcome, demands: Parts, limit: Int) -> Text {
   fixed = outcome.figure.joints.count(joint => joint.has_string or demands.kept.has(joint.name))
   why_fixed = if demands.kept.is_empty() { "have strings" } else { "have strings or are kept" }
   reason: Text = if fixed > limit {
@@ -80,8 +88,7 @@ pub fn shortfall(outcome: Outcome, demands: Parts, limit: Int) -> Text {
   "nothing was written: {outcome.figure.joints.size} joints remain, over the limit of {limit}, as {reason}"
 }
 
-// Explains why the limit on a point's joints wasn't met.
-pub fn trimming_shortfall(limit: Int) -> Text {
+fn weights_shortfall(limit: Int) -> Text {
   "nothing was written: trimming to --weights {limit} takes a point past its tolerance"
 }
 

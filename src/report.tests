@@ -62,7 +62,7 @@ test "by the plain player, each difference is real and the first is the largest"
 
 fn why_over(kept: [Text], limit: Int) -> Text {
   demands = Parts { rest: 0, kept: Set.of(kept) }
-  shortfall(simplifier.simplify(arm(), demands, limit), demands, limit)
+  joints_shortfall(simplifier.simplify(arm(), demands, limit), demands, limit)
 }
 
 test "a missed limit is blamed on strings and kept joints only if they alone pass it" {
