@@ -30,6 +30,11 @@ pub fn load_parts(file: cli.File?, rest: Tolerance, original: Figure) -> Parts {
     }
   }
 
+  // Without a list, every point has the same tolerance.
+  claim if succeeds and file is none {
+    every tolerance in result.tolerances(original) { tolerance == rest }
+  }
+
   list = file else return parts.uniform(rest)
   text = io.read_text(list.path()) catch e { fail Failure { trouble: :bad_input, message: "{e}" } }
   parts_file.decode(text, original, rest) catch bad {

@@ -1,9 +1,8 @@
-// The command line, and all reading and writing of files.
+// The command line and its three commands, with the claims that hold of every run.
 import cli
 import file_details
 import io
 import system
-import ./compare
 import ./failure { Failure }
 import ./figure { Figure, JointLimit }
 import ./file_guards {
@@ -67,28 +66,19 @@ claim before io.save(_, _, durable) {
 
 claim before io.save_new(_, _, _) { io.save never called and io.save_new never called }
 
-// It goes where --out says. `simplify` has found that that isn't the input, and `show` never saves.
+// It goes where --out says, and `show` never saves.
 claim before save(out, _, _) {
   any cli.read<Options>(_, _, _, _, _) returned options {
     match options.command {
-      :simplify(file, chosen) =>
-        identical(out, chosen.out.path()) and io.is_same_file(file.path(), out) returned false
+      :simplify(_, chosen) => identical(out, chosen.out.path())
       :sample(chosen) => identical(out, chosen.out.path())
       :show(_) => false
     }
   }
 }
 
-// Nor is it the list of parts.
-claim before save(out, _, _) {
-  any cli.read<Options>(_, _, _, _, _) returned options {
-    if options.command is :simplify(_, chosen) and chosen.parts is some(list) {
-      io.is_same_file(list.path(), out) returned false
-    }
-  }
-}
-
-// Nor does anything come between the command line and the claims of simplify_file.
+// Only `sample` saves the sample, and simplify_file is given just what the command line says. So
+// its claims, which spare the original and the list, cover every save that `simplify` makes.
 claim before simplify_file(path, chosen) {
   any cli.read<Options>(_, _, _, _, _) returned options {
     options.command is :simplify(file, given)
@@ -101,15 +91,15 @@ claim before save_sample(_) {
   any cli.read<Options>(_, _, _, _, _) returned options { options.command is :sample(_) }
 }
 
-// Any other way of printing ends the program at a closed pipe, before it can say how the run went.
-claim never uses Stdout except [io.write_stdout, cli.read, cli.report]
-
 // No file that's read is where the report goes, unless it's a device such as a terminal.
 claim before io.read(path, _) { is_apart_from_report(path) }
 claim before io.read_text(path, _) { is_apart_from_report(path) }
 
 // A run prints once at most, so nothing can be added to the report.
 claim before io.write_stdout(_) { io.write_stdout never called }
+
+// Any other way of printing ends the program at a closed pipe, before it can say how the run went.
+claim never uses Stdout except [io.write_stdout, cli.read, cli.report]
 
 fn print(text: Str) {
   claim if succeeds { io.printed() == text.bytes }
@@ -128,38 +118,6 @@ fn report_missed_limit(summary: Str, take why: Text) -> Failure {
 }
 
 fn simplify_file(path: Path, options: Simplify) {
-  claim before save(_, saved, _) {
-    last load_figure returned original
-      and (options.parts is not none
-        or identical(saved, original)
-        or compare.stays_within(original, saved, options.tolerance))
-  }
-
-  claim before save(out, _, _) { io.is_same_file(path, out) returned false }
-
-  // The report can't land in the figure, unless that goes to a terminal or to /dev/null.
-  claim before save(out, _, _) { is_apart_from_report(out) }
-
-  // Simplifying can take minutes, so what was found out about --out before that doesn't count.
-  claim before save(out, _, _) {
-    after fit returned _ { last io.is_same_file(path, out) returned false }
-  }
-
-  claim before save(out, _, _) {
-    after fit returned _ {
-      if options.parts is some(list) { last io.is_same_file(list.path(), out) returned false }
-    }
-  }
-
-  // The only file that may be replaced is the one that --out led to before anything was read.
-  claim before load_figure(_) { version_at called }
-  claim before save(out, _, replaceable) {
-    version_at.calls.size == 1
-      and last version_at(asked) returned found
-      and identical(asked, out)
-      and found == replaceable
-  }
-
   // The figure that's fitted is the input, with these options, so the claims of `fit` hold of it.
   claim before load_figure(input) { identical(input, path) }
   claim before load_parts(list, rest, named) {
@@ -185,6 +143,25 @@ fn simplify_file(path: Path, options: Simplify) {
       and last fit returned verdict
       and verdict.miss is none
       and identical(saved, verdict.outcome.figure)
+  }
+
+  // That's not where the report goes, nor the original or the list. Fitting can take minutes, so
+  // what was found out about those two before it doesn't count.
+  claim before save(out, _, _) { is_apart_from_report(out) }
+  claim before save(out, _, _) {
+    after fit returned _ {
+      last io.is_same_file(path, out) returned false
+        and if options.parts is some(list) { last io.is_same_file(list.path(), out) returned false }
+    }
+  }
+
+  // The only file that may be replaced is the one that --out led to before anything was read.
+  claim before load_figure(_) { version_at called }
+  claim before save(out, _, replaceable) {
+    version_at.calls.size == 1
+      and last version_at(asked) returned found
+      and identical(asked, out)
+      and found == replaceable
   }
 
   // The report is about the figure that was saved, and it's all that's printed.
