@@ -84,7 +84,7 @@ pub fn talker(nod: F64, drop: F64, height: F64, weight: Int) -> Figure {
 pub data Recipe { seed: u32, joint_count: Few, pose_count: PoseCount, point_count: Few }
 pub type Few = Int where 1 <= it <= 7
 
-// The ranking splits the poses into 16 parts, so this allows up to three in each.
+// The ranking splits the poses into 16 batches, so this allows up to three in each.
 pub type PoseCount = Int where 1 <= it <= 40
 
 fn any_vector(edit rng: random.Rng, reach: F64) -> motion.Vector {
@@ -104,9 +104,9 @@ fn any_motion(edit rng: random.Rng, liveliness: F64) -> Motion {
 fn any_point(edit rng: random.Rng, joint_count: Int) -> Point {
   var weights = List.filled(joint_count, 0), left = 10_000
   for _ in 0..rng.below(4) {
-    share = rng.below(left)
-    weights[rng.below(joint_count)] += share
-    left -= share
+    weight = rng.below(left)
+    weights[rng.below(joint_count)] += weight
+    left -= weight
   }
 
   weights[rng.below(joint_count)] += left

@@ -30,7 +30,7 @@ pub fn fit(original: Figure, demands: Parts, joints: JointLimit?, weights: Joint
   claim if joints is some(limit) and untrimmed.figure.joints.size > limit {
     identical(result.outcome, untrimmed) and result.miss == :joints(limit)
   } else {
-    identical(result.outcome, untrimmed.trimmed_to(weights))
+    identical(result.outcome, untrimmed.after_trimming(weights))
       and if weights is some(limit)
           and not compare.stays_within_each(original, fitted, demands.tolerances(original)) {
             result.miss == :weights(limit)
@@ -44,7 +44,7 @@ pub fn fit(original: Figure, demands: Parts, joints: JointLimit?, weights: Joint
     return Verdict { outcome, miss: :joints(limit) }
   }
 
-  outcome = outcome.trimmed_to(weights)
+  outcome = outcome.after_trimming(weights)
   if weights is some(limit)
       and not compare.is_within(original, outcome.figure, demands.tolerances(original)) {
     return Verdict { outcome, miss: :weights(limit) }

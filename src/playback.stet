@@ -30,12 +30,14 @@ pub fn placements(figure: Figure, pose: Int) -> List<Placement> {
   placed
 }
 
-pub fn share(weight: Int) -> F64 { F64(weight) * (1.0 / F64(figure.total_weight)) }
+// Returns how much of a point a weight stands for, from 0 to 1.
+pub fn weight_fraction(weight: Int) -> F64 { F64(weight) * (1.0 / F64(figure.total_weight)) }
 
 pub fn locate(point: Point, placed: [Placement]) -> Vector {
   var sum = Vector.zero()
   for influence in point.influences {
-    sum += placed[influence.joint].transform_point(point.position) * share(influence.weight)
+    sum += placed[influence.joint].transform_point(point.position)
+      * weight_fraction(influence.weight)
   }
 
   sum

@@ -47,8 +47,8 @@ fn Worst.merge(edit self, other: Worst) {
   @square = max(@square, other.square)
 }
 
-// How many parts the poses are split into, for the cores to share.
-const part_count = 16
+// The poses are split into this many batches, which the cores work on side by side.
+const pose_batch_count = 16
 
 // A trial is one point tried on one heir. Placing a joint in a pose is about as much work as 8.
 const trials_per_joint = 8
@@ -240,7 +240,7 @@ fn measure(
 ) -> List<List<Worst>> {
   parallel.fold(
     current.poses.size,
-    part_count,
+    pose_batch_count,
     heirs.map(choices => List.filled(choices.size, Worst {})),
     (edit so_far, pose) => try_pose(
       original,
@@ -339,12 +339,12 @@ fn try_pose(
     gap = playback.locate(point, placed) - playback.locate(original.points[index], wanted)
     tolerance = tolerances[index]
     for influence in point.influences {
-      share = playback.share(influence.weight)
+      fraction = playback.weight_fraction(influence.weight)
       before = placed[influence.joint].transform_point(point.position)
       row = worst[influence.joint]
       for at, heir in heirs[influence.joint] {
         after = placed[heir].transform_point(point.position)
-        square = (gap + (after - before) * share).length_squared()
+        square = (gap + (after - before) * fraction).length_squared()
         stray = Stray { square, tolerance }
         if not row[at].covers(stray) { uncovered.push((influence.joint, at, stray)) }
       }

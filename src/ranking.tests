@@ -22,8 +22,15 @@ test "of two joints that move as one, the one that never bends goes first" {
   expect costs(leg)[..2] == [(2, 1, 0), (1, 2, 0)]
 }
 
-test "the worst pose sets the cost, wherever it falls among the parts" {
-  count = each(1, part_count - 1, part_count, part_count + 1, 2 * part_count + 1, 100)
+test "the worst pose sets the cost, wherever it falls among the batches" {
+  count = each(
+    1,
+    pose_batch_count - 1,
+    pose_batch_count,
+    pose_batch_count + 1,
+    2 * pose_batch_count + 1,
+    100,
+  )
   for worst in 0..count {
     // Every other pose lifts the eyelid too, so adding up poses or keeping the last would show.
     var poses = List.filled(count, pose("", [still, shifted(0.0, 1.0, 0.0)]))

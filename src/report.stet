@@ -34,7 +34,7 @@ fn joint_count(count: Int) -> Text { count.with_noun("joint", "joints") }
 
 fn point_count(count: Int) -> Text { count.with_noun("point", "points") }
 
-// Says what was removed and trimmed, what the tolerance saved, and where the result differs most.
+// Says what was removed and trimmed, what was rejected, and where the result differs most.
 pub fn simplification(original: Figure, outcome: Outcome, demands: Parts) -> Text {
   claim result.ends_with(difference_table(original, worst_parts(original, outcome.figure)))
   claim if demands.is_listed {
@@ -62,8 +62,8 @@ fn headline(original: Figure, outcome: Outcome) -> Text {
   removed = outcome.removed.size.with_commas()
   remaining = outcome.figure.joints.size.with_commas()
   first = "Removed {removed} of {joint_count(original.joints.size)}, which leaves {remaining}.\n"
-  trimmed = outcome.trimmed else return first
-  first + "Trimmed {trimmed.with_commas()} of {point_count(original.points.size)}.\n"
+  count = outcome.trimmed_count else return first
+  first + "Trimmed {count.with_commas()} of {point_count(original.points.size)}.\n"
 }
 
 // Says which limit wasn't met, and why.

@@ -119,7 +119,7 @@ test "by the plain player, each line has the worst distance of its own points" (
 
 test "after trimming, the report counts the points, and gives the trimmed figure's distances" {
   demands = Parts { lines: [Line { name: "elbow", tolerance: 20 }], rest: 1, is_listed: true }
-  outcome = simplifier.simplify(arm(), demands, 1).trimmed_to(1)
+  outcome = simplifier.simplify(arm(), demands, 1).after_trimming(1)
   expect simplification(arm(), outcome, demands) == """
     Removed 1 of 3 joints, which leaves 2.
     Trimmed 1 of 4 points.
@@ -147,7 +147,7 @@ test "the count of trimmed points may be 0, of one point, or in the thousands" {
     (1_200, 1, "Trimmed 1,200 of 1,200 points."),
   )
   original = Figure.new(arm().joints, arm().poses, List.filled(count, arm().points[1]))
-  outcome = simplifier.simplify(original, parts.uniform(0), 3).trimmed_to(limit)
+  outcome = simplifier.simplify(original, parts.uniform(0), 3).after_trimming(limit)
   expect headline(original, outcome) == "Removed 0 of 3 joints, which leaves 3.\n{line}\n"
 }
 

@@ -9,16 +9,17 @@ import ./shares { Share }
 
 pub data Removal { joint: Name, heir: Name, distance: Distance, share: Share }
 
-// `rejected` has the best removal of each joint that a tolerance saved. It's empty if the joint
-// limit was reached first.
+// `rejected` has the best removal of each joint that could otherwise go. Each takes a point past
+// its tolerance, or needs a fold that's out of the format's range. It's empty if the joint limit
+// was reached first.
 pub data Outcome {
   figure: Figure,
   removed: List<Removal>,
   rejected: List<Removal>,
-  trimmed: Size? = none,  // how many points were trimmed, if there was a limit to trim them to
-  steps: ProofOnly<List<Step>> = proof_only([]),  // what each of `removed` did
+  trimmed_count: Size? = none,                     // how many points were trimmed, given a limit
+  steps: ProofOnly<List<Step>> = proof_only([]),   // what each of `removed` did
   origins: ProofOnly<List<Int>> = proof_only([]),  // each remaining joint's number in the original
-  effort: ProofOnly<Effort> = proof_only(:full),  // that of the ranking that `rejected` comes from
+  effort: ProofOnly<Effort> = proof_only(:full),   // that of the ranking that `rejected` comes from
 }
 
 pub spec data Step { before: Figure, effort: Effort, chosen: Candidate, after: Figure }
@@ -84,7 +85,7 @@ pub fn simplify(original: Figure, demands: Parts, limit: JointLimit) -> Outcome 
   claim identical(result.figure, original)
     or compare.stays_within_each(original, result.figure, demands.tolerances(original))
   claim figure.string_names(result.figure.joints) == figure.string_names(original.joints)
-  claim compare.is_comparable(original, result.figure) and result.trimmed is none
+  claim compare.is_comparable(original, result.figure) and result.trimmed_count is none
   claim result.figure.joints.size + result.removed.size == original.joints.size
   claim result.figure.joints.size >= min(limit, original.joints.size)
   claim lineage.descends(original, result.figure, result.origins)
@@ -167,18 +168,18 @@ pub fn simplify(original: Figure, demands: Parts, limit: JointLimit) -> Outcome 
 }
 
 // Trims the figure that the removals left. That may take a point past its tolerance.
-pub fn Outcome.trimmed_to(take self, limit: JointLimit?) -> Outcome {
+pub fn Outcome.after_trimming(take self, limit: JointLimit?) -> Outcome {
   claim result.removed == old @removed and result.rejected == old @rejected
   claim if limit is some(most) {
     figure.is_trim(old @figure, result.figure, most)
-      and result.trimmed == (old @figure).points.count(point => point.influences.size > most)
+      and result.trimmed_count == (old @figure).points.count(point => point.influences.size > most)
   } else {
     identical(result, old self)
   }
 
   most = limit else return self
   count = @figure.points.count(point => point.influences.size > most)
-  Outcome { ..self, figure: @figure.trimmed(most), trimmed: count }
+  Outcome { ..self, figure: @figure.trimmed(most), trimmed_count: count }
 }
 
 // The ranking only proposes. What decides is playing every pose of the figure that would be

@@ -224,12 +224,13 @@ test "a point is trimmed by the weights that it has after the removals" {
     [point(0.0, [(0, 4_000), (1, 3_000), (2, 3_000)]), point(0.0, [(1, 5_000), (2, 5_000)])],
   )
   outcome = simplify(leg, uniform(0), 1)
-  rigid = outcome.trimmed_to(1)
+  rigid = outcome.after_trimming(1)
   expect rigid.figure.points == [point(0.0, [(1, 10_000)]), point(0.0, [(1, 10_000)])]
-  expect rigid.trimmed == 1 and rigid.removed == outcome.removed
+  expect rigid.trimmed_count == 1 and rigid.removed == outcome.removed
 
-  expect outcome.trimmed_to(2).trimmed == 0 and outcome.trimmed_to(none).trimmed is none
-  expect outcome.trimmed_to(each(2, none)).figure == outcome.figure
+  expect outcome.after_trimming(2).trimmed_count == 0
+  expect outcome.after_trimming(none).trimmed_count is none
+  expect outcome.after_trimming(each(2, none)).figure == outcome.figure
 }
 
 // Removes joints by a full ranking at every step, and expects `simplify` to do just the same.

@@ -88,11 +88,11 @@ def trimmed(weights, limit):
     """Returns a point's [(joint, weight)] once it's trimmed, as NOTES.md says."""
     kept = dict(sorted(weights, key=lambda pair: (-pair[1], pair[0]))[:limit])
     whole = sum(kept.values())
-    shares = {joint: weight * 10000 // whole for joint, weight in kept.items()}
+    scaled = {joint: weight * 10000 // whole for joint, weight in kept.items()}
     by_loss = sorted(kept, key=lambda joint: (-(kept[joint] * 10000 % whole), joint))
-    for joint in by_loss[:10000 - sum(shares.values())]:
-        shares[joint] += 1
-    return sorted(shares.items())
+    for joint in by_loss[:10000 - sum(scaled.values())]:
+        scaled[joint] += 1
+    return sorted(scaled.items())
 
 
 def strings(figure):
