@@ -1,9 +1,8 @@
 // Works out what each possible removal would cost, without making any of them.
-import parallel
 import ./compare { Distance }
+import ./costs { Heirs, Worst, followers, measure }
 import ./figure { Figure, Point }
 import ./parts { Tolerance }
-import ./playback
 import ./shares { Share }
 
 // `distance` is how far from the original the removed joint's points would then get, at worst, and
@@ -20,35 +19,6 @@ pub data Candidate {
 // Trying every point on every heir is slow for a joint with many of both, such as a head. A quick
 // ranking settles for estimates of such a joint's removals, unless they come first.
 pub type Effort = quick | full
-
-// A point's squared distance from the original in one pose, and its tolerance.
-data Stray { square: F64 = 0.0, tolerance: Tolerance = 0 }
-
-fn Stray.share(self) -> Share {
-  Share { distance: compare.to_distance(@square.sqrt()), tolerance: @tolerance }
-}
-
-// The worst that one removal has done so far: its largest squared distance, and the stray with the
-// largest share. Those may be from different points.
-data Worst { square: F64 = 0.0, strained: Stray = Stray {}, is_estimate: Bool = false }
-
-// A stray that's no further and no tighter can't be worse, which saves working out its share.
-fn Worst.covers(self, stray: Stray) -> Bool {
-  stray.square <= @strained.square and stray.tolerance >= @strained.tolerance
-}
-
-fn Worst.include(edit self, stray: Stray) {
-  if stray.square > @square { @square = stray.square }
-  if not stray.share().is_below(@strained.share()) { @strained = stray }
-}
-
-fn Worst.merge(edit self, other: Worst) {
-  if not @covers(other.strained) { @include(other.strained) }
-  @square = max(@square, other.square)
-}
-
-// The poses are split into this many batches, which the cores work on side by side.
-const pose_batch_count = 16
 
 // A trial is one point tried on one heir. Placing a joint in a pose is about as much work as 8.
 const trials_per_joint = 8
@@ -145,7 +115,7 @@ fn settle(
   current: Figure,
   tolerances: [Tolerance],
   doubts: Map<Size, List<Size>>,
-  heirs: [List<Size>],
+  heirs: Heirs,
   edit worst: [List<Worst>],
 ) {
   var chosen = List.filled(heirs.size, List<Size>())
@@ -163,7 +133,7 @@ fn survey(
   original: Figure,
   current: Figure,
   tolerances: [Tolerance],
-  heirs: [List<Size>],
+  heirs: Heirs,
   samples: Map<Size, List<Size>>,
 ) -> List<List<Worst>> {
   if samples.is_empty() {
@@ -187,7 +157,7 @@ fn survey(
 // Returns some of the points of each joint whose removals are worth estimating. Trying them on all
 // its heirs is about as much work as trying all its points on one, or as placing the joints, if
 // that's more.
-fn choose_samples(current: Figure, heirs: [List<Size>]) -> Map<Size, List<Size>> {
+fn choose_samples(current: Figure, heirs: Heirs) -> Map<Size, List<Size>> {
   var crowds = Map<Size, List<Size>>()
   for index, point in current.points {
     for influence in point.influences {
@@ -218,54 +188,13 @@ fn leverage(point: Point, joint: Size, current: Figure) -> F64 {
   F64(point.weight_on(joint)) * (point.position - current.joints[joint].pivot).length()
 }
 
-// Returns the points that follow a joint that has heirs.
-fn followers(current: Figure, heirs: [List<Size>]) -> List<Size> {
-  var points = List<Size>()
-  for index, point in current.points {
-    if point.influences.any(influence => not heirs[influence.joint].is_empty()) {
-      points.push(index)
-    }
-  }
-
-  points
-}
-
-// Returns the worst that giving each joint's weights to each of its `heirs` does to these points.
-fn measure(
-  original: Figure,
-  current: Figure,
-  tolerances: [Tolerance],
-  heirs: [List<Size>],
-  points: [Size],
-) -> List<List<Worst>> {
-  parallel.fold(
-    current.poses.size,
-    pose_batch_count,
-    heirs.map(choices => List.filled(choices.size, Worst {})),
-    (edit so_far, pose) => try_pose(
-      original,
-      current,
-      tolerances,
-      pose,
-      heirs,
-      points,
-      edit so_far,
-    ),
-    (edit so_far, take later) => {
-      for joint, row in later {
-        for at, other in row { so_far[joint][at].merge(other) }
-      }
-    },
-  )
-}
-
 fn is_better(a: Candidate, b: Candidate) -> Bool {
   a.share.is_below(b.share)
     or (not b.share.is_below(a.share)
       and (a.distance, a.heir > a.joint) < (b.distance, b.heir > b.joint))
 }
 
-fn in_file_order(heirs: [List<Size>], worst: [List<Worst>]) -> List<Candidate> {
+fn in_file_order(heirs: Heirs, worst: [List<Worst>]) -> List<Candidate> {
   proved require every choices in heirs { figure.is_rising(choices) }
 
   claim every candidate in result {
@@ -301,8 +230,8 @@ fn in_file_order(heirs: [List<Size>], worst: [List<Worst>]) -> List<Candidate> {
       candidates.push(Candidate {
         joint,
         heir,
-        distance: compare.to_distance(worst[joint][at].square.sqrt()),
-        share: worst[joint][at].strained.share(),
+        distance: worst[joint][at].distance(),
+        share: worst[joint][at].share(),
         is_estimate: worst[joint][at].is_estimate,
       })
     }
@@ -316,44 +245,6 @@ spec fn is_in_file_order(candidates: [Candidate]) -> Bool {
     every earlier in 0..later {
       (a, b) = (candidates[earlier], candidates[later])
       a.joint < b.joint or (a.joint == b.joint and a.heir < b.heir)
-    }
-  }
-}
-
-// Raises each candidate's worst to what it would be in this pose. Folding leaves the other joints
-// where they were, so a removal only moves a point by the weight that changes hands.
-fn try_pose(
-  original: Figure,
-  current: Figure,
-  tolerances: [Tolerance],
-  pose: Int,
-  heirs: [List<Size>],
-  points: [Size],
-  edit worst: [List<Worst>],
-) {
-  wanted = playback.placements(original, pose)
-  placed = playback.placements(current, pose)
-  var uncovered = List<(Size, Size, Stray)>()
-  for index in points {
-    point = current.points[index]
-    gap = playback.locate(point, placed) - playback.locate(original.points[index], wanted)
-    tolerance = tolerances[index]
-    for influence in point.influences {
-      fraction = playback.weight_fraction(influence.weight)
-      before = placed[influence.joint].transform_point(point.position)
-      row = worst[influence.joint]
-      for at, heir in heirs[influence.joint] {
-        after = placed[heir].transform_point(point.position)
-        square = (gap + (after - before) * fraction).length_squared()
-        stray = Stray { square, tolerance }
-        if not row[at].covers(stray) { uncovered.push((influence.joint, at, stray)) }
-      }
-    }
-
-    // These are few, but including them in the loop above makes a whole run 7% slower.
-    if not uncovered.is_empty() {
-      for (joint, at, stray) in uncovered { worst[joint][at].include(stray) }
-      uncovered.clear()
     }
   }
 }

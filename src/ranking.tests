@@ -1,16 +1,17 @@
 import ./builders { Recipe, arm, joint, point, pose }
+import ./costs { pose_batch_count }
 import ./model
 import ./motion { shifted, still, turned }
 import ./parts { Parts, uniform }
 
 // Ranks a figure that has one tolerance, and returns each removal's joint, heir and distance.
-fn costs(puppet: Figure) -> List<(Size, Size, Distance)> {
+fn ranked_costs(puppet: Figure) -> List<(Size, Size, Distance)> {
   rank(puppet, puppet, uniform(5).tolerances(puppet), Set())
     .map(found => (found.joint, found.heir, found.distance))
 }
 
 test "the elbow's weights are best given to the wrist, which moves with it" {
-  expect costs(arm()) == [(1, 2, 0), (0, 1, 70.711), (1, 0, 76.368)]
+  expect ranked_costs(arm()) == [(1, 2, 0), (0, 1, 70.711), (1, 0, 76.368)]
 }
 
 test "of two joints that move as one, the one that never bends goes first" {
@@ -19,7 +20,7 @@ test "of two joints that move as one, the one that never bends goes first" {
     [pose("", [still, turned(0.0, 0.0, 30.0), still])],
     [point(15.0, [(1, 10_000)]), point(25.0, [(2, 10_000)])],
   )
-  expect costs(leg)[..2] == [(2, 1, 0), (1, 2, 0)]
+  expect ranked_costs(leg)[..2] == [(2, 1, 0), (1, 2, 0)]
 }
 
 test "the worst pose sets the cost, wherever it falls among the batches" {
@@ -38,7 +39,7 @@ test "the worst pose sets the cost, wherever it falls among the batches" {
     face = Figure.new([joint("head", none, 0.0, true), joint("eyelid", 0)], poses, [
       point(0.0, [(1, 10_000)]),
     ])
-    expect costs(face) == [(1, 0, 2)]
+    expect ranked_costs(face) == [(1, 0, 2)]
   }
 }
 
