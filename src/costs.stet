@@ -6,11 +6,26 @@ import ./parts { Tolerance }
 import ./playback
 import ./shares { Share }
 
+// `distance` is how far from the original the removed joint's points would then get, at worst, and
+// `share` is the most that any of them would use of its own tolerance. An estimate was tried on
+// only some of those points, so it may be too low, but never too high.
+pub data Candidate {
+  joint: Size,
+  heir: Size,
+  column: Size,  // where it is in its joint's row of the CostTable
+  distance: Distance,
+  share: Share,
+  is_estimate: Bool = false,
+}
+
 // A choice of removals. For each of a figure's joints, it lists those to try giving its weights to.
 pub type Heirs = List<List<Size>>
 
+// The costs of those removals, with a row for each joint and a column for each of its heirs.
+pub type CostTable = List<List<Worst>>
+
 // A point's squared distance from the original in one pose, and its tolerance.
-pub data Stray { square: F64 = 0.0, tolerance: Tolerance = 0 }
+data Stray { square: F64 = 0.0, tolerance: Tolerance = 0 }
 
 fn Stray.share(self) -> Share {
   Share { distance: compare.to_distance(@square.sqrt()), tolerance: @tolerance }
@@ -18,7 +33,13 @@ fn Stray.share(self) -> Share {
 
 // The worst that one removal has done so far: its largest squared distance, and the stray with the
 // largest share. Those may be from different points.
-pub data Worst { square: F64 = 0.0, strained: Stray = Stray {}, is_estimate: Bool = false }
+pub type Worst {
+  square: F64 = 0.0,
+  strained: Stray = Stray {},
+  pub readonly is_estimate: Bool = false,
+}
+
+pub fn Worst.as_estimate(self) -> Worst { Worst { ..self, is_estimate: true } }
 
 pub fn Worst.distance(self) -> Distance { compare.to_distance(@square.sqrt()) }
 
@@ -61,7 +82,7 @@ pub fn measure(
   tolerances: [Tolerance],
   heirs: Heirs,
   points: [Size],
-) -> List<List<Worst>> {
+) -> CostTable {
   parallel.fold(
     current.poses.size,
     pose_batch_count,
@@ -92,7 +113,7 @@ fn try_pose(
   pose: Int,
   heirs: Heirs,
   points: [Size],
-  edit worst: [List<Worst>],
+  edit worst: CostTable,
 ) {
   wanted = playback.placements(original, pose)
   placed = playback.placements(current, pose)

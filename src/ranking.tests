@@ -1,12 +1,14 @@
 import ./builders { Recipe, arm, joint, point, pose }
+import ./compare { Distance }
 import ./costs { pose_batch_count }
 import ./model
 import ./motion { shifted, still, turned }
 import ./parts { Parts, uniform }
+import ./shares { Share }
 
 // Ranks a figure that has one tolerance, and returns each removal's joint, heir and distance.
 fn ranked_costs(puppet: Figure) -> List<(Size, Size, Distance)> {
-  rank(puppet, puppet, uniform(5).tolerances(puppet), Set())
+  rank(puppet, puppet, uniform(5).tolerances(puppet), Set(), :full)
     .map(found => (found.joint, found.heir, found.distance))
 }
 
@@ -50,7 +52,7 @@ fn order(bell: Tolerance, jaw: Tolerance) -> List<Text> {
     [pose("", [still, shifted(0.0, 8.0, 0.0), shifted(0.0, 2.0, 0.0)])],
     [point(0.0, [(1, 10_000)]), point(0.0, [(2, 10_000)])],
   )
-  rank(face, face, [bell, jaw], Set()).map(found => face.joints[found.joint].name)
+  rank(face, face, [bell, jaw], Set(), :full).map(found => face.joints[found.joint].name)
 }
 
 test "the smaller share goes first, and the smaller distance in a tie" {
@@ -69,8 +71,15 @@ test "the largest share needn't be the furthest point's, or be in its pose" {
     point(4.0, [(1, 10_000)]),
     point(0.0, [(0, 5_000), (1, 5_000)]),
   ])
-  expect rank(face, face, [10, 1], Set())
-    == [Candidate { joint: 1, heir: 0, distance: 8, share: Share { distance: 2, tolerance: 1 } }]
+  expect rank(face, face, [10, 1], Set(), :full) == [
+    Candidate {
+      joint: 1,
+      heir: 0,
+      column: 0,
+      distance: 8,
+      share: Share { distance: 2, tolerance: 1 },
+    },
+  ]
 }
 
 // Makes the removal, and plays the result with the plain player.
@@ -115,7 +124,7 @@ test "each cost is what the removal really does, after earlier removals too" (
   (original, demands) = (recipe.figure(), recipe.parts(seed))
   var current = copy original
   loop {
-    candidates = rank(original, current, demands.tolerances(original), Set())
+    candidates = rank(original, current, demands.tolerances(original), Set(), :full)
     expect candidates
       .map(
         each_one => (
@@ -166,7 +175,7 @@ test "a quick ranking has true costs where they're needed, and its estimates are
 test "a quick ranking of a crowd does make estimates, and leaves some unsettled" {
   crowd =
     Recipe { seed: u32(each(0..10)), joint_count: 1, pose_count: 2, point_count: 1 }.crowd(false)
-  expect not choose_samples(crowd, crowd.all_heirs()).is_empty()
+  expect not estimates.choose_sample(crowd, crowd.all_heirs()).joints.is_empty()
   expect rank(crowd, crowd, uniform(100).tolerances(crowd), Set(), :quick)
     .any(found => found.is_estimate)
 }

@@ -1,10 +1,11 @@
 // Removes joints one at a time, always taking the removal that uses least of its tolerances, and
 // then trims the points that follow too many.
 import ./compare { Distance }
+import ./costs { Candidate }
 import ./figure { Figure, JointLimit, Name }
 import ./lineage
 import ./parts { Parts, Tolerance }
-import ./ranking { Candidate, Effort }
+import ./ranking { Effort }
 import ./shares { Share }
 
 pub data Removal { joint: Name, heir: Name, distance: Distance, share: Share }

@@ -78,8 +78,15 @@ test "of joints that share a name, the one with the string is the one that stays
 }
 
 test "a wrong ranking can't get a bad removal through" {
-  bad = Candidate { joint: 1, heir: 0, distance: 0, share: Share { distance: 0, tolerance: 1 } }
-  good = Candidate { ..bad, heir: 2 }
+  bad = Candidate {
+    joint: 1,
+    heir: 0,
+    column: 0,
+    distance: 0,
+    share: Share { distance: 0, tolerance: 1 },
+  }
+
+  good = Candidate { ..bad, heir: 2, column: 1 }
   expect first_accepted(arm(), arm(), [bad], [1, 1, 1, 1]) is none
   expect first_accepted(arm(), arm(), [bad, good], [1, 1, 1, 1]) is some((chosen, _))
     and chosen == good
@@ -135,7 +142,8 @@ test "the rejected list has each removable joint once, with its best heir" (
 
   outcome = simplify(original, demands, 1)
   joints = outcome.figure.joints
-  candidates = ranking.rank(original, outcome.figure, demands.tolerances(original), demands.kept)
+  candidates =
+    ranking.rank(original, outcome.figure, demands.tolerances(original), demands.kept, :full)
   expect outcome.rejected.map(row => (model.fraction(row.share), row.distance)).is_sorted()
   if demands.lines.is_empty() { expect outcome.rejected.map(row => row.distance).is_sorted() }
   for at, kept in joints {
