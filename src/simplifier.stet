@@ -123,29 +123,26 @@ pub fn simplify(original: Figure, demands: Parts, limit: JointLimit) -> Outcome 
     invariant leads(original, steps, current) and steps.size == removed.size
     invariant every step in steps { is_best(original, step, demands) }
 
+    candidates = ranking.rank(original, current, tolerances, demands.kept, effort)
+    accepted = first_accepted(original, current, candidates, tolerances)
+
+    // The report gets the chosen removal, or if there's none, the rejected ones.
+    reported = if accepted is some((best, _)) { [best] } else { best_of_each_joint(candidates) }
+
     // No estimate is acted on or reported. One only comes up if a removal is rejected though its
     // share is fine, which takes a very odd figure, so then the rest of the run does without them.
-    candidates = ranking.rank(original, current, tolerances, demands.kept, effort)
-    (chosen, smaller) = first_accepted(original, current, candidates, tolerances) else {
-      rejected = best_of_each_joint(candidates)
-      if rejected.any(candidate => candidate.is_estimate) {
-        effort = :full
-        continue
-      }
-
-      return Outcome {
-        figure: current,
-        removed,
-        rejected: rejected.map(candidate => named(current, candidate)),
-        steps: proof_only(steps),
-        origins: proof_only(origins),
-        effort: proof_only(effort),
-      }
-    }
-
-    if chosen.is_estimate {
+    if reported.any(candidate => candidate.is_estimate) {
       effort = :full
       continue
+    }
+
+    (chosen, smaller) = take accepted else return Outcome {
+      figure: current,
+      removed,
+      rejected: reported.map(candidate => named(current, candidate)),
+      steps: proof_only(steps),
+      origins: proof_only(origins),
+      effort: proof_only(effort),
     }
 
     removed.push(named(current, chosen))
