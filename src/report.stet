@@ -36,9 +36,20 @@ fn point_count(count: Int) -> Text { count.with_noun("point", "points") }
 
 // Says what was removed and trimmed, what was rejected, and where the result differs most.
 pub fn simplification(original: Figure, outcome: Outcome, demands: Parts) -> Text {
-  claim result.ends_with(difference_table(original, worst_parts(original, outcome.figure)))
+  // These two claims tie the printed text to what's proved below. The report has every row of
+  // `difference_rows` and `part_rows` unchanged, and those show what `worst_parts` and
+  // `worst_of_lines` found.
+  spec differences = worst_parts(original, outcome.figure)
+  claim if differences.is_empty() {
+    result.ends_with("No point differs in any pose.\n")
+  } else {
+    rows = difference_rows(original, differences)
+    result.ends_with(unicode.format_table(rows, [:left, :right, :left, :right]))
+  }
+
   claim if demands.is_listed {
-    result.contains(part_table(demands, worst_of_lines(original, outcome.figure, demands)))
+    rows = part_rows(demands, worst_of_lines(original, outcome.figure, demands))
+    result.contains(unicode.format_table(rows, [:left, :right, :right]))
   }
 
   var sections: List<Text> = [headline(original, outcome)]
@@ -74,6 +85,7 @@ pub fn explain_miss(miss: Miss, outcome: Outcome, demands: Parts) -> Text {
   }
 }
 
+// Explains why more joints remain than --joints allows.
 fn joints_shortfall(outcome: Outcome, demands: Parts, limit: Int) -> Text {
   fixed = outcome.figure.joints.count(joint => joint.has_string or demands.kept.has(joint.name))
   why_fixed = if demands.kept.is_empty() { "have strings" } else { "have strings or are kept" }
@@ -88,18 +100,21 @@ fn joints_shortfall(outcome: Outcome, demands: Parts, limit: Int) -> Text {
   "nothing was written: {outcome.figure.joints.size} joints remain, over the limit of {limit}, as {reason}"
 }
 
+// Explains why the points can't be trimmed to --weights.
 fn weights_shortfall(limit: Int) -> Text {
   "nothing was written: trimming to --weights {limit} takes a point past its tolerance"
 }
 
+// Without a list there's one tolerance, so a `used` column would add nothing to the distances.
 fn removal_table(heading: Str, removals: [Removal], demands: Parts) -> Text {
-  var rows: List<List<Text>> = [[heading, "weights to", "mm", "used"]]
-  for removal in removals {
-    rows.push([removal.joint, removal.heir, "{removal.distance}", "{removal.share}"])
-  }
+  var header: List<Text> = [heading, "weights to", "mm"]
+  if demands.is_listed { header.push("used") }
 
-  if not demands.is_listed {
-    for edit row in rows { row.truncate(3) }
+  var rows: List<List<Text>> = [header]
+  for removal in removals {
+    var row: List<Text> = [removal.joint, removal.heir, "{removal.distance}"]
+    if demands.is_listed { row.push("{removal.share}") }
+    rows.push(row)
   }
 
   unicode.format_table(rows, [:left, :left, :right, :right])
@@ -146,8 +161,6 @@ spec fn is_reached(
 }
 
 fn part_table(demands: Parts, worst: [Distance]) -> Text {
-  claim result == unicode.format_table(part_rows(demands, worst), [:left, :right, :right])
-
   unicode.format_table(part_rows(demands, worst), [:left, :right, :right])
 }
 
@@ -259,17 +272,6 @@ spec fn has_row_for(original: Figure, rows: [Difference], difference: Difference
 }
 
 fn difference_table(original: Figure, differences: [Difference]) -> Text {
-  claim if differences.is_empty() {
-    result == "No point differs in any pose.\n"
-  } else {
-    result == unicode.format_table(difference_rows(original, differences), [
-      :left,
-      :right,
-      :left,
-      :right,
-    ])
-  }
-
   if differences.is_empty() { return "No point differs in any pose.\n" }
 
   unicode.format_table(difference_rows(original, differences), [:left, :right, :left, :right])
