@@ -38,7 +38,8 @@ test "the largest difference agrees with a plain player" (recipe: Recipe, seed: 
   (first, second) = (recipe.figure(), Recipe { ..recipe, seed }.figure())
   worst = largest_differences(first, second).max_by(each_point => each_point.distance)
     else panic("a figure has a point")
-  expect (F64(worst.distance.units) / 1000.0 - model.largest_gap(first, second)).abs() <= 0.000501
+  expect (F64(worst.distance.units) / 1000.0 - model.largest_gap(first, second)).abs()
+    <= model.rounding_error
 }
 
 // The longest chain that the format holds, with every joint shifted as far as it can be.

@@ -270,13 +270,13 @@ test "by the plain player, the saved file is within the tolerance and differs as
       [_, _, at, moment, _, pose_name, distance] = words else panic("a row has seven words")
       (some(at_point), some(at_pose), some(size)) =
         (at.to_int(), moment.to_int(), distance.to_float()) else panic("those are numbers")
-      gap = model.position(original, at_pose, at_point) - model.position(saved, at_pose, at_point)
-      expect pose_name == moment and (gap.length() - size).abs() <= 0.000501
+      gap = model.gap(original, saved, at_pose, at_point)
+      expect pose_name == moment and (gap - size).abs() <= model.rounding_error
       size
     })
 
     largest = model.largest_gap(original, saved)
-    expect largest <= F64(millimeters) + 0.000501
-    expect (largest - (printed.first() else 0.0)).abs() <= 0.000501
+    expect largest <= F64(millimeters) + model.rounding_error
+    expect (largest - (printed.first() else 0.0)).abs() <= model.rounding_error
   })
 }

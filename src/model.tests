@@ -1,9 +1,20 @@
-// A slow, plain player, written from FORMAT.md. It calls none of the program's geometry.
+// Slow, plain models of how a pose is played, which tolerance a point has, and how a point is
+// trimmed. They're written from the rules, and call none of the program's code for those jobs.
 import vectors { vec3 }
 import ./figure { Figure, Influence, Point }
 import ./motion { Rotation, Vector }
 import ./parts { Parts, Tolerance }
 import ./shares { Share }
+
+// How many millimeters the model's arithmetic and the program's may differ by.
+pub const float_error = 1e-6
+
+// The program rounds a distance to the nearest 0.001 mm, and the model doesn't. So the two may be
+// this far apart, and a point that the program accepts may be this far past its tolerance.
+pub const rounding_error = 0.0005 + float_error
+
+// A point that the program rejects is more than this far past its tolerance.
+pub const least_excess = 0.0005 - float_error
 
 // Rodrigues' formula, from the quaternion's axis and angle.
 fn rotated(p: Vector, turn: Rotation) -> Vector {
@@ -37,14 +48,26 @@ pub fn position(figure: Figure, pose: Int, point: Int) -> Vector {
   sum / 10_000.0
 }
 
-// Returns the furthest that any point is from its place in the original, in millimeters.
-pub fn largest_gap(original: Figure, simplified: Figure) -> F64 {
+// Returns how far one point is from its place in the original in one pose, in millimeters.
+pub fn gap(original: Figure, simplified: Figure, pose: Int, point: Int) -> F64 {
+  (position(original, pose, point) - position(simplified, pose, point)).length()
+}
+
+// Returns the furthest that one point is from its place in the original, in any pose.
+pub fn point_gap(original: Figure, simplified: Figure, point: Int) -> F64 {
   var largest = 0.0
   for pose in 0..original.poses.size {
-    for point in 0..original.points.size {
-      gap = position(original, pose, point) - position(simplified, pose, point)
-      largest = max(largest, gap.length())
-    }
+    largest = max(largest, gap(original, simplified, pose, point))
+  }
+
+  largest
+}
+
+// Returns the furthest that any point is from its place in the original, in any pose.
+pub fn largest_gap(original: Figure, simplified: Figure) -> F64 {
+  var largest = 0.0
+  for point in 0..original.points.size {
+    largest = max(largest, point_gap(original, simplified, point))
   }
 
   largest
@@ -74,17 +97,6 @@ pub fn tolerance(original: Figure, demands: Parts, point: Int) -> Tolerance {
   } else {
     demands.rest
   }
-}
-
-// Returns the furthest that one point is from its place in the original, in any pose.
-pub fn point_gap(original: Figure, simplified: Figure, point: Int) -> F64 {
-  var largest = 0.0
-  for pose in 0..original.poses.size {
-    gap = position(original, pose, point) - position(simplified, pose, point)
-    largest = max(largest, gap.length())
-  }
-
-  largest
 }
 
 // Returns the furthest that any point gets past its own tolerance, in millimeters.

@@ -88,16 +88,14 @@ fn real_cost(original: Figure, current: Figure, candidate: Candidate) -> F64 {
   var largest = 0.0
   for at, point in current.points {
     if not point.influences.any(influence => influence.joint == candidate.joint) { continue }
-    for pose in 0..current.poses.size {
-      gap = model.position(smaller, pose, at) - model.position(original, pose, at)
-      largest = max(largest, gap.length())
-    }
+    largest = max(largest, model.point_gap(original, smaller, at))
   }
 
   largest
 }
 
-// The same for its share, with each distance off by `error` before it's rounded.
+// Returns the removal's share by the plain player, with each distance off by `error` before it's
+// rounded.
 fn real_share(
   original: Figure,
   current: Figure,
@@ -139,10 +137,10 @@ test "each cost is what the removal really does, after earlier removals too" (
     expect candidates.size == current.all_heirs().sum(heirs => heirs.size)
     for candidate in candidates {
       expected = real_cost(original, current, candidate)
-      expect (F64(candidate.distance.units) / 1000.0 - expected).abs() <= 0.000501
-      expect real_share(original, current, candidate, demands, -1e-6)
+      expect (F64(candidate.distance.units) / 1000.0 - expected).abs() <= model.rounding_error
+      expect real_share(original, current, candidate, demands, -model.float_error)
         <= model.fraction(candidate.share)
-        <= real_share(original, current, candidate, demands, 1e-6)
+        <= real_share(original, current, candidate, demands, model.float_error)
     }
 
     worst = candidates.last() else break

@@ -51,13 +51,12 @@ test "by the plain player, each difference is real and the first is the largest"
   ).figure
   worst = worst_parts(original, smaller)
   for difference in worst {
-    gap = model.position(original, difference.pose, difference.point)
-      - model.position(smaller, difference.pose, difference.point)
-    expect (gap.length() - F64(difference.distance.units) / 1000.0).abs() <= 0.000501
+    gap = model.gap(original, smaller, difference.pose, difference.point)
+    expect (gap - F64(difference.distance.units) / 1000.0).abs() <= model.rounding_error
   }
 
   reported = if worst.is_empty() { 0.0 } else { F64(worst[0].distance.units) / 1000.0 }
-  expect (model.largest_gap(original, smaller) - reported).abs() <= 0.000501
+  expect (model.largest_gap(original, smaller) - reported).abs() <= model.rounding_error
 }
 
 fn why_over(kept: [Text], limit: Int) -> Text {
@@ -113,7 +112,7 @@ test "by the plain player, each line has the worst distance of its own points" (
   }
 
   for line, distance in worst_of_lines(original, smaller, demands) {
-    expect (F64(distance) - expected[line]).abs() <= 0.000501
+    expect (F64(distance) - expected[line]).abs() <= model.rounding_error
   }
 }
 

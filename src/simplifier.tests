@@ -98,7 +98,7 @@ test "by the plain player, the result is within the tolerance, and no further re
 ) {
   original = recipe.figure()
   smaller = simplify(original, uniform(Distance.units(Int(millimeters) * 1000)), 1).figure
-  expect model.largest_gap(original, smaller) <= F64(millimeters) + 0.000501
+  expect model.largest_gap(original, smaller) <= F64(millimeters) + model.rounding_error
   for kept in original.joints {
     if kept.has_string {
       expect smaller.joints.any(other => other.name == kept.name and other.has_string)
@@ -192,13 +192,13 @@ test "by the plain player, each point is within its own tolerance, and no furthe
 ) {
   (original, demands) = (recipe.figure(), recipe.parts(seed))
   smaller = simplify(original, demands, 1).figure
-  expect model.largest_excess(original, smaller, demands) <= 0.000501
+  expect model.largest_excess(original, smaller, demands) <= model.rounding_error
   expect demands.kept.all(name => names(smaller).has(name))
   for at, heirs in smaller.all_heirs() {
     if demands.kept.has(smaller.joints[at].name) { continue }
     for heir in heirs {
       further = smaller.without(at, heir) else panic("these figures are small")
-      expect model.largest_excess(original, further, demands) > 0.000499
+      expect model.largest_excess(original, further, demands) > model.least_excess
     }
   }
 }

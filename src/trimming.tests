@@ -279,10 +279,10 @@ test "by the plain model, the trimmed figure is saved just when it's within the 
 
     result = run_command("simplify in.fig -o out.fig -t {millimeters} --weights {limit}")
     if result.exit_code == 0 {
-      expect largest <= F64(millimeters) + 0.000501
+      expect largest <= F64(millimeters) + model.rounding_error
       expect read_file_bytes("out.fig") == figure_file.encode(expected)
     } else {
-      expect result.exit_code == 1 and largest > F64(millimeters) + 0.000499
+      expect result.exit_code == 1 and largest > F64(millimeters) + model.least_excess
       expect read_file_bytes("out.fig") is none
     }
 
