@@ -66,6 +66,24 @@ pub fn crane(reach: F64) -> Figure {
   )
 }
 
+// Joints a and b each lift the only point by 3 mm.
+pub fn double_lift(b_has_string: Bool) -> Figure {
+  Figure.new(
+    [joint("base", none, 0.0, true), joint("a", 0), joint("b", 0, 0.0, b_has_string)],
+    [pose("up", [motion.still, motion.shifted(0.0, 6.0, 0.0), motion.shifted(0.0, 6.0, 0.0)])],
+    [point(0.0, [(1, 5_000), (2, 5_000)])],
+  )
+}
+
+// A head, and an eyelid that the only point follows. There's a pose for each of the eyelid's lifts.
+pub fn winker(lifts: [F64]) -> Figure {
+  Figure.new(
+    [joint("head", none, 0.0, true), joint("eyelid", 0)],
+    lifts.map(lift => pose("", [motion.still, motion.shifted(0.0, lift, 0.0)])),
+    [point(0.0, [(1, 10_000)])],
+  )
+}
+
 // A head that nods by some degrees, a jaw that drops, and one point with `weight` on the jaw.
 pub fn talker(nod: F64, drop: F64, height: F64, weight: Int) -> Figure {
   Figure.new(
@@ -139,15 +157,18 @@ pub fn Recipe.figure(self) -> Figure {
 // make estimates. If it's `blocky`, joints only shift by whole millimeters, so many costs tie.
 pub fn Recipe.crowd(self, blocky: Bool) -> Figure {
   var rng = random.new(u64(@seed))
-  (count, hubs) = (32 + @joint_count, 2 + rng.below(2))
+
+  // The root comes first, then the hubs, and then the leaves, which are dealt out among the hubs.
+  (count, hubs) = (32 + @joint_count, 1 + rng.below(2))
+  first_leaf = 1 + hubs
   joints = List.filled_by(count, at => Joint {
     name: "joint {at}",
     parent: if at == 0 {
       none
     } else {
-      if at < hubs { rng.below(at) } else { 1 + at % (hubs - 1) }
+      if at < first_leaf { rng.below(at) } else { 1 + at % hubs }
     },
-    has_string: at >= hubs and rng.below(8) == 0,
+    has_string: at >= first_leaf and rng.below(8) == 0,
     pivot: any_vector(edit rng, 100.0),
   })
 
@@ -162,11 +183,14 @@ pub fn Recipe.crowd(self, blocky: Bool) -> Figure {
     }))
   })
 
-  points = List.filled_by(300 * hubs - 500 + 10 * @point_count, _ => {
+  // Estimates only pay off for a hub with about 45 points or more, or 130 if there are two hubs,
+  // since each then has half as many heirs. These counts are safely above that.
+  enough = if hubs == 1 { 100 } else { 400 }
+  points = List.filled_by(enough + 10 * @point_count, _ => {
     weight = 1_000 + 2_000 * rng.below(5)
     Point.new(any_vector(edit rng, 100.0), [
-      Influence { joint: 1 + rng.below(hubs - 1), weight },
-      Influence { joint: hubs + rng.below(count - hubs), weight: 10_000 - weight },
+      Influence { joint: 1 + rng.below(hubs), weight },
+      Influence { joint: first_leaf + rng.below(count - first_leaf), weight: 10_000 - weight },
     ])
   })
 

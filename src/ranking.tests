@@ -1,4 +1,4 @@
-import ./builders { Recipe, arm, joint, point, pose }
+import ./builders { Recipe, arm, joint, point, pose, winker }
 import ./compare { Distance }
 import ./costs { pose_batch_count }
 import ./model
@@ -36,12 +36,9 @@ test "the worst pose sets the cost, wherever it falls among the batches" {
   )
   for worst in 0..count {
     // Every other pose lifts the eyelid too, so adding up poses or keeping the last would show.
-    var poses = List.filled(count, pose("", [still, shifted(0.0, 1.0, 0.0)]))
-    poses[worst] = pose("wink", [still, shifted(0.0, 2.0, 0.0)])
-    face = Figure.new([joint("head", none, 0.0, true), joint("eyelid", 0)], poses, [
-      point(0.0, [(1, 10_000)]),
-    ])
-    expect ranked_costs(face) == [(1, 0, 2)]
+    var lifts = List.filled(count, 1.0)
+    lifts[worst] = 2.0
+    expect ranked_costs(winker(lifts)) == [(1, 0, 2)]
   }
 }
 

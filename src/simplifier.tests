@@ -1,5 +1,5 @@
 import vectors { vec3 }
-import ./builders { Recipe, arm, crane, joint, point, pose }
+import ./builders { Recipe, arm, crane, double_lift, joint, point, pose, winker }
 import ./model
 import ./motion { shifted, still }
 import ./parts { Line, uniform }
@@ -30,24 +30,15 @@ test "removal stops at the limit, and leaves a figure that fits as it is" {
 }
 
 test "small errors can't add up past the tolerance" {
-  // Each of the two joints lifts the point by 3 mm.
-  shared_point = Figure.new(
-    [joint("base", none, 0.0, true), joint("a", 0), joint("b", 0)],
-    [pose("up", [still, shifted(0.0, 6.0, 0.0), shifted(0.0, 6.0, 0.0)])],
-    [point(0.0, [(1, 5_000), (2, 5_000)])],
-  )
-  outcome = simplify(shared_point, uniform(5), 1)
+  outcome = simplify(double_lift(b_has_string: false), uniform(5), 1)
   expect outcome.removed == [removal("a", "base", 3, 5)]
   expect outcome.rejected == [removal("b", "base", 6, 5)]
 }
 
 test "one pose among many saves a joint" {
-  var poses = List.filled(100, pose("", [still, still]))
-  poses[each(0, 41, 99)] = pose("wink", [still, shifted(0.0, 2.0, 0.0)])
-  face = Figure.new([joint("head", none, 0.0, true), joint("eyelid", 0)], poses, [
-    point(0.0, [(1, 10_000)]),
-  ])
-  expect names(simplify(face, uniform(1), 1).figure) == ["head", "eyelid"]
+  var lifts = List.filled(100, 0.0)
+  lifts[each(0, 41, 99)] = 2.0
+  expect names(simplify(winker(lifts), uniform(1), 1).figure) == ["head", "eyelid"]
 }
 
 test "a joint with a string stays, even if nothing follows it" {

@@ -1,11 +1,9 @@
 // Runs the real main with --weights.
 import server/scenarios { CommandResult, read_file_bytes, run_command, write_file }
-import ./builders { Recipe, arm, joint, point, pose }
-import ./figure { Figure }
+import ./builders { Recipe, arm, double_lift }
 import ./figure_file
 import ./main { saved_figure, with_list, with_sample, with_tool }
 import ./model
-import ./motion
 
 // The report on the sample at 18 joints with --weights 1, whether or not that fits the tolerance.
 const rigid_report = """
@@ -251,14 +249,9 @@ test "a trimmed point is held to its own part's tolerance" with scenarios {
 }
 
 test "a removal and a trim can't add up past the tolerance" with scenarios {
-  // Each of the two joints lifts the point by 3 mm. One is removed, and the other is trimmed away.
-  lifted = Figure.new(
-    [joint("base", none, 0.0, true), joint("a", 0), joint("b", 0, 0.0, true)],
-    [pose("up", [motion.still, motion.shifted(0.0, 6.0, 0.0), motion.shifted(0.0, 6.0, 0.0)])],
-    [point(0.0, [(1, 5_000), (2, 5_000)])],
-  )
+  // One joint is removed, and the other, which has a string, is trimmed away.
   with_tool(() => {
-    write_file("in.fig", figure_file.encode(lifted))
+    write_file("in.fig", figure_file.encode(double_lift(b_has_string: true)))
     expect run_command("simplify in.fig -o out.fig -t 5 -j 2 --weights 1").exit_code == 1
     expect run_command("simplify in.fig -o out.fig -t 6 -j 2 --weights 1").exit_code == 0
   })
