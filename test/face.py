@@ -4,39 +4,31 @@
 Each figure is timed against the same run with that joint kept, which writes the same bytes.
 To try another size: face.py POSES POINTS"""
 import os
-import random
 import subprocess
 import sys
 from pathlib import Path
 
 sys.dont_write_bytecode = True
 import player
+from draws import Draws
 
 program = os.environ["PROGRAM"]
 pose_count, point_count = map(int, sys.argv[1:] or [32, 10_000])
-rng = random.Random(2)
-
-
-def vector(reach):
-    return [rng.uniform(-reach, reach) for _ in range(3)]
-
-
-def turn(liveliness):
-    axis = vector(liveliness)
-    return [*axis, (1 - sum(part * part for part in axis)) ** 0.5, 0, 0, 0]
+rng = Draws(2)
 
 
 def face(heads=1, moves=lambda pose, joint: True, head_weight=lambda: 6000):
-    joints = [("body", player.NO_PARENT, True, vector(0))] + [("head", 0, False, vector(0))] * heads
-    joints += [(f"f{i}", 1 + i % heads, False, vector(50)) for i in range(200)]
+    joints = [("body", player.NO_PARENT, True, rng.vector(0))]
+    joints += [("head", 0, False, rng.vector(0))] * heads
+    joints += [(f"f{i}", 1 + i % heads, False, rng.vector(50)) for i in range(200)]
     poses = []
     for pose in range(pose_count):
-        small = [turn(0.01 if moves(pose, joint) else 0) for joint in range(200)]
-        poses.append(("", [turn(0)] + [turn(0.5) for _ in range(heads)] + small))
+        small = [rng.turn(0.01 if moves(pose, joint) else 0) for joint in range(200)]
+        poses.append(("", [rng.turn(0)] + [rng.turn(0.5) for _ in range(heads)] + small))
     points = []
     for point in range(point_count):
         joint, weight = 1 + heads + point % 200, head_weight()
-        points.append((vector(60), [(joints[joint][1], weight), (joint, 10_000 - weight)]))
+        points.append((rng.vector(60), [(joints[joint][1], weight), (joint, 10_000 - weight)]))
     return joints, poses, points
 
 

@@ -4,39 +4,29 @@
 Each is run again with a list that gives every joint but the root a tolerance of its own.
 Two more are trimmed, one of them with as many joints to a point as the format holds.
 To try another size: large.py JOINTS POSES POINTS"""
-import math
 import os
-import random
 import subprocess
 import sys
 import time
 
 sys.dont_write_bytecode = True
 import player
+from draws import Draws
 
 program = os.environ["PROGRAM"]
-rng = random.Random(1)
-
-
-def vector(reach):
-    return [rng.uniform(-reach, reach) for _ in range(3)]
-
-
-def motion(liveliness):
-    axis = vector(liveliness)
-    return [*axis, math.sqrt(1 - sum(part * part for part in axis)), 0, 0, 0]
+rng = Draws(1)
 
 
 def make(joint_count, pose_count, point_count):
     joints = [("root", player.NO_PARENT, True, [0, 0, 0])]
     for i in range(1, joint_count):
-        joints.append((f"j{i}", rng.randrange(max(0, i - 8), i), i % 20 == 0, vector(200)))
+        joints.append((f"j{i}", rng.randrange(max(0, i - 8), i), i % 20 == 0, rng.vector(200)))
     liveliness = [rng.choice([0, 0.001, 0.01, 0.1]) for _ in joints]
-    poses = [("take", [motion(amount) for amount in liveliness]) for _ in range(pose_count)]
+    poses = [("take", [rng.turn(amount) for amount in liveliness]) for _ in range(pose_count)]
     points = []
     for _ in range(point_count):
         first = rng.randrange(joint_count - 3)
-        points.append((vector(200), [(first + i, 1000 * (i + 1)) for i in range(4)]))
+        points.append((rng.vector(200), [(first + i, 1000 * (i + 1)) for i in range(4)]))
     return joints, poses, points
 
 
@@ -71,7 +61,7 @@ def simplify(original, size, tolerance, limit, seconds, own):
     for _ in range(min(500, size[1] * size[2])):
         pose, point = rng.randrange(size[1]), rng.randrange(size[2])
         allowed = own.get(player.source(original, own, point), tolerance)
-        assert player.gap(original, smaller, pose, point) <= allowed + 0.000501
+        assert player.gap(original, smaller, pose, point) <= allowed + player.ROUNDING_ERROR
 
 
 def check_trimming(original, limit):
@@ -93,7 +83,7 @@ def spread(joint_count, count):
     """Returns a point that follows `count` joints, by uneven weights."""
     cuts = [0, *sorted(rng.sample(range(1, 10_000), count - 1)), 10_000]
     joints = sorted(rng.sample(range(joint_count), count))
-    return vector(200), [(joint, cuts[i + 1] - cuts[i]) for i, joint in enumerate(joints)]
+    return rng.vector(200), [(joint, cuts[i + 1] - cuts[i]) for i, joint in enumerate(joints)]
 
 
 if len(sys.argv) == 4:

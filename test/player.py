@@ -1,9 +1,15 @@
-"""A second reader, writer and player of figures, from FORMAT.md alone, for the scripts here."""
+"""A second reader, writer and player of figures, from FORMAT.md alone, for the scripts here.
+
+It also models which tolerance a point has, and how a point is trimmed."""
 import math
 import struct
 import zlib
 
 NO_PARENT = 65535
+
+# The program rounds a distance to the nearest 0.001 mm, and this player doesn't. So the two may be
+# half of that apart, and a little more, since their arithmetic differs.
+ROUNDING_ERROR = 0.0005 + 1e-6
 
 
 def write(path, joints, poses, points):
@@ -85,7 +91,7 @@ def source(original, tolerances, point):
 
 
 def trimmed(weights, limit):
-    """Returns a point's [(joint, weight)] once it's trimmed, as NOTES.md says."""
+    """Returns a point's [(joint, weight)] once it's trimmed."""
     kept = dict(sorted(weights, key=lambda pair: (-pair[1], pair[0]))[:limit])
     whole = sum(kept.values())
     scaled = {joint: weight * 10000 // whole for joint, weight in kept.items()}

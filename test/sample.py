@@ -19,7 +19,8 @@ worst = max(
 )
 assert len(smaller[0]) == 11, report
 assert player.strings(smaller) == player.strings(original)
-assert worst <= 20 and abs(worst - player.reported_worst(report)) <= 0.000501, (worst, report)
+assert worst <= 20, (worst, report)
+assert abs(worst - player.reported_worst(report)) <= player.ROUNDING_ERROR, (worst, report)
 
 # With a list, which may come through a pipe, each part is within its tolerance and as reported.
 allowed = {"cap": 40, "head": 3, "right wrist": 0.5, "left knee": 6, "(the rest)": 20}
@@ -39,5 +40,5 @@ for point in range(len(original[2])):
 rows = [row.rsplit(maxsplit=2) for row in report.split("\n\n")[-2].splitlines()[1:]]
 assert [(name, float(tolerance)) for name, tolerance, _ in rows] == list(allowed.items()), report
 for name, _, distance in rows:
-    assert worst[name] <= allowed[name] + 0.000501, (worst, report)
-    assert abs(worst[name] - float(distance)) <= 0.000501, (worst, report)
+    assert worst[name] <= allowed[name] + player.ROUNDING_ERROR, (worst, report)
+    assert abs(worst[name] - float(distance)) <= player.ROUNDING_ERROR, (worst, report)
