@@ -121,13 +121,14 @@ fn in_file_order(heirs: Heirs, worst: CostTable) -> List<Candidate> {
       // Nor is an earlier pair of this one.
       invariant every done in 0..at { lists(candidates, joint, choices[done]) }
 
+      cost = worst[joint][at]
       candidates.push(Candidate {
         joint,
         heir,
         column: at,
-        distance: worst[joint][at].distance(),
-        share: worst[joint][at].share(),
-        is_estimate: worst[joint][at].is_estimate,
+        distance: cost.distance(),
+        share: cost.share(),
+        is_estimate: cost.is_estimate,
       })
     }
   }
