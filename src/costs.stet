@@ -33,13 +33,7 @@ fn Stray.share(self) -> Share {
 
 // The worst that one removal has done so far: its largest squared distance, and the stray with the
 // largest share. Those may be from different points.
-pub type Worst {
-  square: F64 = 0.0,
-  strained: Stray = Stray {},
-  pub readonly is_estimate: Bool = false,
-}
-
-pub fn Worst.as_estimate(self) -> Worst { Worst { ..self, is_estimate: true } }
+pub type Worst { square: F64 = 0.0, strained: Stray = Stray {}, pub is_estimate: Bool = false }
 
 pub fn Worst.distance(self) -> Distance { compare.to_distance(@square.sqrt()) }
 

@@ -71,9 +71,10 @@ pub fn survey(
   for joint in sample.joints { swap(edit plain[joint], edit crowded[joint]) }
 
   var worst = measure(original, current, tolerances, plain, followers(current, plain))
-  estimated = measure(original, current, tolerances, crowded, sample.points.keys())
+  var estimated = measure(original, current, tolerances, crowded, sample.points.keys())
   for joint in sample.joints {
-    worst[joint] = estimated[joint].map(found => found.as_estimate())
+    swap(edit worst[joint], edit estimated[joint])
+    for edit cost in worst[joint] { cost.is_estimate = true }
   }
 
   worst
